@@ -1,8 +1,33 @@
 // Whole conversations with the real main, on a simulated network and clock.
-import server/scenarios { checkpoint, send_sigterm, wait, write_bytes }
+import server/scenarios { checkpoint, run_command, send_sigterm, wait, write_bytes }
+
+const english_aff = """
+  PFX U Y 1
+  PFX U 0 un .
+  SFX S Y 2
+  SFX S y ies [^aeiou]y
+  SFX S 0 s [^y]
+  """
+
+fn english_dic() -> Text {
+  stems = "a and at cat/S city/S doesn't in lock/US lot Paris sat see sheep the"
+  "14\n{stems.replace(" ", "\n")}"
+}
 
 fn with_server(scenario: fn()) {
-  scenarios.run(main, settings: ["--listen", "127.0.0.1:8090"], scenario)
+  dic = english_dic()
+  scenarios.run(
+    main,
+    settings: ["--listen", "127.0.0.1:8090", "--dictionaries", "words"],
+    files: [
+      ("words/fr.aff", "".bytes),
+      ("words/fr.dic", "3\nle\nchat\nécole\n".bytes),
+      ("words/en.aff", english_aff.bytes),
+      ("words/en.dic", dic.bytes),
+      ("words/README", "This isn't a dictionary.".bytes),
+    ],
+    scenario,
+  )
 }
 
 // Sends text on the named connection, and returns what arrives within a second.
@@ -51,4 +76,34 @@ test "a shutdown doesn't wait for an idle caller" with scenarios {
     expect since.exit_codes() == [0]
     expect last_words("ann", "") == "BYE shutdown\n"
   })
+}
+
+test "a caller chooses among the dictionaries in the folder" with scenarios {
+  with_server(() => {
+    connect("ann")
+    expect send("ann", "DICTIONARIES\n") == "DICTIONARIES en fr\n"
+    expect send("ann", "USE fr\n") == "OK\n"
+    expect send("ann", each("USE de\n", "USE ../words/en\n", "USE \n"))
+      == "ERROR unknown-dictionary DICTIONARIES lists the names\n"
+  })
+}
+
+fn expect_no_start(files: [(Str, [u8])], complaint: Str) {
+  scenarios.run(main, autostart: false, files: files, scene: () => {
+    ending = run_command("--listen 127.0.0.1:8090 --dictionaries words")
+    expect ending.exit_code == 1
+    expect ending.stderr.contains(complaint)
+  })
+}
+
+test "the server doesn't start with a dictionary that it can't use" with scenarios {
+  match each(0..4) {
+    0 => expect_no_start([("words/en.aff", "".bytes)], "has no .dic file")
+    1 => expect_no_start([("words/en.dic", "0".bytes)], "words/en.aff")
+    2 => expect_no_start([("words/en US.dic", "0".bytes)], "needs a name that is one word")
+    else => expect_no_start(
+      [("words/en.aff", "\nSFX S".bytes), ("words/en.dic", "0".bytes)],
+      "line 2 of en.aff: \"expected a flag",
+    )
+  }
 }

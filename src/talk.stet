@@ -2,7 +2,8 @@
 import net
 import tasks
 import server/listener { Connection }
-import ./protocol
+import ./catalog { Catalog }
+import ./protocol { Refusal }
 
 pub const options: listener.Options = listener.Options {
   idle_timeout: 30m,  // A person may be thinking about a word.
@@ -13,12 +14,21 @@ pub const options: listener.Options = listener.Options {
   limits: tasks.Limits { cpu: :per_slice(10s), memory: 1 << 20 },
 }
 
-pub fn handle_connection(edit connection: Connection) {
+pub fn handle_connection(edit connection: Connection, catalog: Catalog) {
   connection.send("READY spelling 1\n")
-  connection.mark_idle()
-  match protocol.parse_command(connection.read_line(protocol.max_line_size)) {
-    :quit => connection.send("BYE quit\n")
-    none => connection.send("BYE bad-command\n")
+  loop {
+    connection.mark_idle()
+    line = connection.read_line(protocol.max_line_size)
+
+    // The caller may be speaking some other protocol.
+    command = protocol.parse_command(line) else return connection.send("BYE bad-command\n")
+    match command {
+      :dictionaries => connection.send("DICTIONARIES {catalog.keys().join(" ")}\n")
+      :use(name) => {
+        connection.send(if catalog.has(name) { "OK\n" } else { Refusal.unknown_dictionary.line() })
+      }
+      :quit => return connection.send("BYE quit\n")
+    }
   }
 }
 
