@@ -107,3 +107,79 @@ test "the server doesn't start with a dictionary that it can't use" with scenari
     )
   }
 }
+
+fn review_command(document: [u8]) -> List<u8> {
+  concat(["REVIEW {document.size}\n", document, "\n"])
+}
+
+fn review(caller: Str, document: [u8]) -> Text { send(caller, review_command(document)) }
+
+fn done(document: Str) -> Text { "DONE {document.size}\n{document}\n" }
+
+fn begin(caller: Str) {
+  connect(caller)
+  expect send(caller, "USE en\n") == "OK\n"
+}
+
+test "a review stops at each unknown word, and returns the corrected document" with scenarios {
+  with_server(() => {
+    begin("ann")
+    expect review("ann", "Zzzz cats  qqqq\r\n\tXXXX, Jjjj unlocks Wwww.") == "UNKNOWN 0 Zzzz\n"
+    expect send("ann", "REPLACE the\n") == "UNKNOWN 11 qqqq\n"
+    expect send("ann", "SKIP\n") == "UNKNOWN 18 XXXX\n"
+    expect send("ann", "REPLACE a lot\n") == "UNKNOWN 24 Jjjj\n"
+    expect send("ann", "EXACT and\n") == "UNKNOWN 37 Wwww\n"
+    expect send("ann", "REPLACE iPods\n") == done("The cats  qqqq\r\n\tA LOT, and unlocks iPods.")
+    expect review("ann", "") == done("")
+    expect review("ann", "The cities") == done("The cities")
+  })
+}
+
+test "FINISH keeps the corrections so far, and leaves the rest alone" with scenarios {
+  with_server(() => {
+    begin("ann")
+    expect review("ann", "zzzz zzzz zzzz zzzz") == "UNKNOWN 0 zzzz\n"
+    expect send("ann", "EXACT \n") == "UNKNOWN 5 zzzz\n"
+    expect send("ann", "FINISH\n") == done(" zzzz zzzz zzzz")
+  })
+}
+
+test "bytes that aren't text come back as they were" with scenarios {
+  with_server(() => {
+    begin("ann")
+    odd = concat([" caf", [u8(0xe9), 0, 0xff, 0x0d], "\nQUIT\n"])
+    expect review("ann", concat([odd, "zzzz", odd])) == "UNKNOWN 9 QUIT\n"
+    expect write_bytes("ann", "SKIP\nREPLACE cat\nFINISH\n", 1s).bytes()
+      == concat(["UNKNOWN 14 zzzz\nUNKNOWN 27 QUIT\nDONE 31\n", odd, "cat", odd, "\n"])
+  })
+}
+
+test "a command at the wrong time is refused, and changes nothing" with scenarios {
+  with_server(() => {
+    connect("ann")
+    expect review("ann", "QUIT\n") == "ERROR no-dictionary choose one with USE first\n"
+    expect send("ann", "SKIP\n") == "ERROR not-reviewing send a document with REVIEW first\n"
+    expect send("ann", "USE en\nUSE de\n").starts_with("OK\nERROR unknown-dictionary")
+    expect review("ann", "the zzzz") == "UNKNOWN 4 zzzz\n"
+    for slip in ["USE fr", "DICTIONARIES", "REVIEW 5\nSKIP\n", "SKPI", "REPLACE", "REPLACE ", ""] {
+      expect send("ann", "{slip}\n") == "ERROR answer-expected answer for the word, or FINISH\n"
+    }
+
+    expect send("ann", "REPLACE cat\n") == done("the cat")
+  })
+}
+
+test "a wrong size ends the session" with scenarios {
+  with_server(() => {
+    begin("ann")
+    wrong = each("REVIEW\n", "REVIEW \n", "REVIEW -1\n", "REVIEW 1 2\n", "REVIEW 2\nzzzz\nSKIP\n")
+    expect last_words("ann", wrong) == "BYE bad-size\n"
+  })
+}
+
+test "a document over the limit ends the session" with scenarios {
+  with_server(() => {
+    begin("ann")
+    expect last_words("ann", "REVIEW {each("4194305", "9".repeat(30))}\n") == "BYE too-large\n"
+  })
+}

@@ -1,23 +1,85 @@
-// What callers send, and how it's written on the wire.
+// What callers send and what they're told, and how both are written on the wire.
+import server/listener { Connection }
+import ./checker { Doubt }
 
 pub const max_line_size = 4096
+pub const max_document_size = 4 << 20
+pub const max_corrected_size = 2 * max_document_size
 
-pub type Command = dictionaries | use(name: Text) | quit
+// What to do about the doubtful word.
+pub type Answer = replace(Text) | exact(Text) | skip | finish
 
-// Returns none if the line isn't a command. A command's name may be in either case.
-pub fn parse_command(line: [u8]) -> Command? {
-  (name, argument) = (try line.utf8()).cut(' ')
-  match (name.upper_ascii()[..], argument) {
-    ("DICTIONARIES", none) => :dictionaries
-    ("USE", some(chosen)) => :use(chosen)
-    ("QUIT", none) => :quit
-    else => none
-  }
-}
+pub type Command =
+  | dictionaries
+  | use(name: Text)
+  | review(document: List<u8>)
+  | answer(Answer)
+  | quit
+  | unknown
 
 // Why a command had no effect. The session carries on after any of these.
 pub table Refusal    | code: Str            | explanation: Str {
   unknown_dictionary | "unknown-dictionary" | "DICTIONARIES lists the names"
+  no_dictionary      | "no-dictionary"      | "choose one with USE first"
+  not_reviewing      | "not-reviewing"      | "send a document with REVIEW first"
+  answer_expected    | "answer-expected"    | "answer for the word, or FINISH"
+  too_large          | "too-large"          | "the corrected document would be over its limit"
 }
 
 pub fn Refusal.line(self) -> Text { "ERROR {@code} {@explanation}\n" }
+
+// Why a session ends.
+pub table Goodbye | code: Str {
+  quit            | "quit"
+  bad_command     | "bad-command"
+  bad_size        | "bad-size"
+  too_large       | "too-large"
+  line_too_long   | "line-too-long"
+  idle            | "idle"
+  full            | "full"
+  shutdown        | "shutdown"
+}
+
+pub fn Goodbye.line(self) -> Text { "BYE {@code}\n" }
+
+// If the size is wrong, there's no telling where the document ends and the commands resume. So the
+// session ends, before any of the document is taken for an answer.
+fn read_document(edit connection: Connection, size_field: [u8]) -> List<u8> {
+  if size_field.is_empty() or not size_field.all(b => b.is_digit()) { fail Goodbye.bad_size }
+  size = size_field.parse_digits_max(10, max_document_size) else fail Goodbye.too_large
+  document = connection.read_exact(size)
+  if not connection.read_line(max_line_size).is_empty() { fail Goodbye.bad_size }
+  document
+}
+
+fn parse_line(name: Str, argument: Str?) -> Command {
+  match (name.upper_ascii()[..], argument) {
+    ("DICTIONARIES", none) => :dictionaries
+    ("USE", some(chosen)) => :use(chosen)
+    ("REPLACE", some(text)) if not text.is_empty() => :answer(:replace(text))
+    ("EXACT", some(text)) => :answer(:exact(text))
+    ("SKIP", none) => :answer(:skip)
+    ("FINISH", none) => :answer(:finish)
+    ("QUIT", none) => :quit
+    else => :unknown
+  }
+}
+
+// Waits for a command, with its document if it has one. Its name may be in either case.
+pub fn read_command(edit connection: Connection) -> Command {
+  connection.mark_idle()  // A shutdown doesn't wait for a caller that is between commands.
+  line = connection.read_line(max_line_size)
+  (first, rest) = line.cut(' ')
+  if first.equals_no_case_ascii("REVIEW") {
+    return :review(read_document(edit connection, rest else fail Goodbye.bad_size))
+  }
+
+  (name, argument) = (line.utf8() else return :unknown).cut(' ')
+  parse_line(name, argument)
+}
+
+pub fn question_line(doubt: Doubt) -> Text { "UNKNOWN {doubt.start} {doubt.word}\n" }
+
+pub fn send_document(edit connection: Connection, document: [u8]) {
+  connection.send(concat(["DONE {document.size}\n", document, "\n"]))
+}

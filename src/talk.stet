@@ -1,9 +1,14 @@
 // Holds the conversation on one connection.
+import cores
 import net
 import tasks
-import server/listener { Connection }
+import server/listener { Connection, EndReason }
 import ./catalog { Catalog }
-import ./protocol { Refusal }
+import ./checker { Checker, Doubt }
+import ./dictionary { Dictionary }
+import ./draft { Draft }
+import ./protocol { Answer, Goodbye, Refusal }
+import ./writing
 
 pub const options: listener.Options = listener.Options {
   idle_timeout: 30m,  // A person may be thinking about a word.
@@ -11,36 +16,110 @@ pub const options: listener.Options = listener.Options {
   request_read_timeout: 5m,
   shutdown_timeout: 4s,
   files_per_connection: 0,
-  limits: tasks.Limits { cpu: :per_slice(10s), memory: 1 << 20 },
+  memory_per_connection: 32 << 20,
+  limits: tasks.Limits { cpu: :per_slice(10s), memory: 128 << 20 },
 }
 
 pub fn handle_connection(edit connection: Connection, catalog: Catalog) {
   connection.send("READY spelling 1\n")
-  loop {
-    connection.mark_idle()
-    line = connection.read_line(protocol.max_line_size)
+  serve_commands(edit connection, catalog) catch Goodbye(goodbye) {
+    connection.send(goodbye.line())
+  }
+}
 
-    // The caller may be speaking some other protocol.
-    command = protocol.parse_command(line) else return connection.send("BYE bad-command\n")
-    match command {
+fn refuse(edit connection: Connection, refusal: Refusal) { connection.send(refusal.line()) }
+
+fn serve_commands(edit connection: Connection, catalog: Catalog) {
+  var chosen: read Dictionary? = none
+  loop {
+    match protocol.read_command(edit connection) {
       :dictionaries => connection.send("DICTIONARIES {catalog.keys().join(" ")}\n")
-      :use(name) => {
-        connection.send(if catalog.has(name) { "OK\n" } else { Refusal.unknown_dictionary.line() })
+      :use(name) if catalog.has(name) => {
+        chosen = catalog.get(name)
+        connection.send("OK\n")
       }
-      :quit => return connection.send("BYE quit\n")
+      :use(_) => refuse(edit connection, :unknown_dictionary)
+      :review(document) => match chosen {
+        some(dictionary) => review(edit connection, dictionary, document)
+        none => refuse(edit connection, :no_dictionary)
+      }
+      :answer(_) => refuse(edit connection, :not_reviewing)
+      :quit => fail Goodbye.quit
+      :unknown => fail Goodbye.bad_command  // The caller may be speaking some other protocol.
     }
   }
 }
 
+// Runs on another thread, so that a long document doesn't hold up the other sessions.
+fn in_background<R: Copy + Owned>(work: pure fn() -> R) -> R {
+  cores.compute(work)
+    else fail if tasks.is_canceled() { EndReason.draining } else { EndReason.full }
+}
+
+// Asks about each doubtful word in turn, and then sends the document back.
+fn review(edit connection: Connection, dictionary: Dictionary, document: [u8]) {
+  var draft = Draft.new(document), from: Size = 0
+  while in_background(() => Checker { dictionary }.next_doubt(document, from)) is some(doubt) {
+    connection.send(protocol.question_line(doubt))
+    if settle(edit connection, doubt, edit draft) is :stop { break }
+    from = doubt.end()
+  }
+
+  protocol.send_document(edit connection, draft.finish())
+}
+
+type Next = go_on | stop
+
+// Reads answers until one of them can be carried out.
+fn settle(edit connection: Connection, doubt: Doubt, edit draft: Draft) -> Next {
+  loop {
+    answer = read_answer(edit connection)
+    return carry_out(answer, doubt, edit draft) catch refusal {
+      refuse(edit connection, refusal)
+      continue
+    }
+  }
+}
+
+// A slip doesn't end the session here, since the caller would lose its corrections.
+fn read_answer(edit connection: Connection) -> Answer {
+  loop {
+    match protocol.read_command(edit connection) {
+      :answer(answer) => return answer
+      :quit => fail Goodbye.quit
+      :dictionaries | :use(_) | :review(_) | :unknown => refuse(edit connection, :answer_expected)
+    }
+  }
+}
+
+fn carry_out(answer: Answer, doubt: Doubt, edit draft: Draft) -> Next {
+  match answer {
+    :replace(text) => correct(edit draft, doubt, writing.adapt_typed(text, doubt.word))
+    :exact(text) => correct(edit draft, doubt, text)
+    :skip => {}
+    :finish => return :stop
+  }
+
+  :go_on
+}
+
+fn correct(edit draft: Draft, doubt: Doubt, replacement: Str) {
+  if draft.size() - doubt.word.size + replacement.size > protocol.max_corrected_size {
+    fail Refusal.too_large
+  }
+
+  draft.replace(doubt.start, doubt.end(), replacement)
+}
+
 // The listener calls this when a connection ends, unless handle_connection returned normally.
-pub fn send_goodbye(socket: net.Conn, reason: listener.EndReason) {
-  word = match reason {
-    :full => "full"
-    :idle => "idle"
-    :draining => "shutdown"
-    :too_long => "line-too-long"
+pub fn send_goodbye(socket: net.Conn, reason: EndReason) {
+  goodbye: Goodbye = match reason {
+    :full => :full
+    :idle => :idle
+    :draining => :shutdown
+    :too_long => :line_too_long
     :stopped(_) | :closed | :aborted => return
   }
 
-  _ = Net.write(socket, "BYE {word}\n")
+  _ = Net.write(socket, goodbye.line())
 }

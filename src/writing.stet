@@ -32,13 +32,21 @@ pub fn normalize(word: Str) -> Text {
   unicode.nfc(word.replace(curly_apostrophe, "'").replace(soft_hyphen, ""))
 }
 
-// Writes `text` with the capitalization of `original`, and with its kind of apostrophe.
-pub fn imitate(text: Str, original: Str) -> Text {
-  cased = match casing_of(original) {
-    :as_listed => "{text}"
+fn with_casing(text: Str, casing: Casing) -> Text {
+  match casing {
+    :as_listed => text
     :capitalized => capitalize(text)
     :all_capitals => unicode.upper(text)
   }
+}
 
+// Writes `text` with the capitalization of `original`, and with its kind of apostrophe.
+pub fn imitate(text: Str, original: Str) -> Text {
+  cased = with_casing(text, casing_of(original))
   if original.contains(curly_apostrophe) { cased.replace("'", curly_apostrophe) } else { cased }
+}
+
+// Text that the caller typed follows the original's capitalization, unless it has capitals already.
+pub fn adapt_typed(text: Str, original: Str) -> Text {
+  if has_capital(text) { text } else { with_casing(text, casing_of(original)) }
 }
