@@ -183,3 +183,12 @@ test "a document over the limit ends the session" with scenarios {
     expect last_words("ann", "REVIEW {each("4194305", "9".repeat(30))}\n") == "BYE too-large\n"
   })
 }
+
+test "a review passes over addresses and marked code" with scenarios {
+  with_server(() => {
+    begin("ann")
+    start = "See http://zzzz.org, zzzz@zzzz.org and `zzzz`:\n```\nzzzz\n```\n"
+    expect review("ann", "{start}zzzz") == "UNKNOWN {start.size} zzzz\n"
+    expect send("ann", "REPLACE cat\n") == done("{start}cat")
+  })
+}

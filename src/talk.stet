@@ -7,6 +7,7 @@ import ./catalog { Catalog }
 import ./checker { Checker, Doubt }
 import ./dictionary { Dictionary }
 import ./draft { Draft }
+import ./prose
 import ./protocol { Answer, Goodbye, Refusal }
 import ./writing
 
@@ -58,8 +59,9 @@ fn in_background<R: Copy + Owned>(work: pure fn() -> R) -> R {
 
 // Asks about each doubtful word in turn, and then sends the document back.
 fn review(edit connection: Connection, dictionary: Dictionary, document: [u8]) {
+  text = in_background(() => prose.of(document))
   var draft = Draft.new(document), from: Size = 0
-  while in_background(() => Checker { dictionary }.next_doubt(document, from)) is some(doubt) {
+  while in_background(() => Checker { dictionary }.next_doubt(text, from)) is some(doubt) {
     connection.send(protocol.question_line(doubt))
     if settle(edit connection, doubt, edit draft) is :stop { break }
     from = doubt.end()

@@ -1,0 +1,28 @@
+fn left_of(document: Str) -> Text { without_code(document).utf8_lossy().words().list().join(" ") }
+
+test "code in backticks is left out" {
+  expect without_code("a `é c` d") == "a        d"
+  expect left_of("a ``b ` c`` d `e`f") == "a d f"
+  expect left_of("a `b\nc` d") == "a d"
+  expect left_of("```a``` b\nc") == "b c"
+}
+
+test "a backtick that is escaped, or isn't closed in its paragraph, marks nothing" {
+  expect left_of("a `b") == "a `b"
+  expect left_of("a ``b `c` d") == "a ``b d"
+  expect left_of("a `b\r\n \r\nc` d") == "a `b c` d"
+  expect left_of("a \\`b `c\\` d") == "a \\`b d"
+  expect left_of("a `b\n~~~\nc\n~~~\nd` e") == "a `b d` e"
+}
+
+test "a fenced block is left out, with its label" {
+  expect left_of("a\n```rust\nb\n\nc\n```\nd") == "a d"
+  expect left_of("a\r\n~~~\r\nb\r\n~~~~ \r\nd") == "a d"
+  expect left_of("1. ```\n   b\n\n   ```\nc") == "c"
+  expect left_of("> ```\n> b\n> ```\n> c") == "> c"
+}
+
+test "only a bare fence of the same kind, and as long, closes a block" {
+  expect left_of("````\na\n```\nb\n~~~~\nc\n```` x\nd\n````\ne") == "e"
+  expect left_of("a\n```\nb\n\nc") == "a"
+}
