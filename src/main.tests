@@ -1,5 +1,6 @@
 // Whole conversations with the real main, on a simulated network and clock.
-import server/scenarios { checkpoint, run_command, send_sigterm, wait, write_bytes }
+import tasks
+import server/scenarios { checkpoint, close, run_command, send_sigterm, wait, write_bytes }
 
 const english_aff = """
   PFX U Y 1
@@ -190,5 +191,42 @@ test "a review passes over addresses and marked code" with scenarios {
     start = "See http://zzzz.org, zzzz@zzzz.org and `zzzz`:\n```\nzzzz\n```\n"
     expect review("ann", "{start}zzzz") == "UNKNOWN {start.size} zzzz\n"
     expect send("ann", "REPLACE cat\n") == done("{start}cat")
+  })
+}
+
+test "a learned word isn't questioned again, in any document or dictionary" with scenarios {
+  with_server(() => {
+    begin("ann")
+    expect review("ann", "Zzzz zzzz ZZZZ zzzzs") == "UNKNOWN 0 Zzzz\n"
+    expect send("ann", "LEARN\n") == "UNKNOWN 15 zzzzs\n"
+    expect send("ann", "SKIP\n") == done("Zzzz zzzz ZZZZ zzzzs")
+    expect send("ann", "USE fr\n") == "OK\n"
+    expect review("ann", "le zzzz zzzzs") == "UNKNOWN 8 zzzzs\n"
+  })
+}
+
+test "callers that review at once keep their own documents and learned words" with scenarios {
+  with_server(() => {
+    names = ["qqqq", "xxxx", "zzzz"]
+    for name in names { begin(name) }
+    replies = simulate(only: [], () => tasks.map(names, name => {
+      review(name, "{name} {name}")
+        + send(name, "LEARN\n")
+        + review(name, "qqqq xxxx zzzz")
+        + send(name, "EXACT 1\nEXACT 2\n")
+    }))
+
+    expect replies[0]
+      == "UNKNOWN 0 qqqq\n{done("qqqq qqqq")}UNKNOWN 5 xxxx\nUNKNOWN 10 zzzz\n{done("qqqq 1 2")}"
+    expect replies[1]
+      == "UNKNOWN 0 xxxx\n{done("xxxx xxxx")}UNKNOWN 0 qqqq\nUNKNOWN 10 zzzz\n{done("1 xxxx 2")}"
+    expect replies[2]
+      == "UNKNOWN 0 zzzz\n{done("zzzz zzzz")}UNKNOWN 0 qqqq\nUNKNOWN 5 xxxx\n{done("1 2 zzzz")}"
+
+    // The next session on the same name starts afresh.
+    expect last_words("zzzz", "QUIT\n") == "BYE quit\n"
+    close("zzzz")
+    begin("zzzz")
+    expect review("zzzz", "zzzz") == "UNKNOWN 0 zzzz\n"
   })
 }

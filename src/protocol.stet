@@ -7,7 +7,7 @@ pub const max_document_size = 4 << 20
 pub const max_corrected_size = 2 * max_document_size
 
 // What to do about the doubtful word.
-pub type Answer = replace(Text) | exact(Text) | skip | finish
+pub type Answer = replace(Text) | exact(Text) | skip | learn | finish
 
 pub type Command =
   | dictionaries
@@ -24,6 +24,7 @@ pub table Refusal    | code: Str            | explanation: Str {
   not_reviewing      | "not-reviewing"      | "send a document with REVIEW first"
   answer_expected    | "answer-expected"    | "answer for the word, or FINISH"
   too_large          | "too-large"          | "the corrected document would be over its limit"
+  learned_full       | "learned-full"       | "this session has no room for the word"
 }
 
 pub fn Refusal.line(self) -> Text { "ERROR {@code} {@explanation}\n" }
@@ -59,6 +60,7 @@ fn parse_line(name: Str, argument: Str?) -> Command {
     ("REPLACE", some(text)) if not text.is_empty() => :answer(:replace(text))
     ("EXACT", some(text)) => :answer(:exact(text))
     ("SKIP", none) => :answer(:skip)
+    ("LEARN", none) => :answer(:learn)
     ("FINISH", none) => :answer(:finish)
     ("QUIT", none) => :quit
     else => :unknown

@@ -7,6 +7,7 @@ import ./catalog { Catalog }
 import ./checker { Checker, Doubt }
 import ./dictionary { Dictionary }
 import ./draft { Draft }
+import ./learned { Learned }
 import ./prose
 import ./protocol { Answer, Goodbye, Refusal }
 import ./writing
@@ -31,7 +32,7 @@ pub fn handle_connection(edit connection: Connection, catalog: Catalog) {
 fn refuse(edit connection: Connection, refusal: Refusal) { connection.send(refusal.line()) }
 
 fn serve_commands(edit connection: Connection, catalog: Catalog) {
-  var chosen: read Dictionary? = none
+  var chosen: read Dictionary? = none, taught = Learned.new()
   loop {
     match protocol.read_command(edit connection) {
       :dictionaries => connection.send("DICTIONARIES {catalog.keys().join(" ")}\n")
@@ -41,7 +42,7 @@ fn serve_commands(edit connection: Connection, catalog: Catalog) {
       }
       :use(_) => refuse(edit connection, :unknown_dictionary)
       :review(document) => match chosen {
-        some(dictionary) => review(edit connection, dictionary, document)
+        some(dictionary) => review(edit connection, dictionary, edit taught, document)
         none => refuse(edit connection, :no_dictionary)
       }
       :answer(_) => refuse(edit connection, :not_reviewing)
@@ -58,12 +59,17 @@ fn in_background<R: Copy + Owned>(work: pure fn() -> R) -> R {
 }
 
 // Asks about each doubtful word in turn, and then sends the document back.
-fn review(edit connection: Connection, dictionary: Dictionary, document: [u8]) {
+fn review(
+  edit connection: Connection,
+  dictionary: Dictionary,
+  edit taught: Learned,
+  document: [u8],
+) {
   text = in_background(() => prose.of(document))
   var draft = Draft.new(document), from: Size = 0
-  while in_background(() => Checker { dictionary }.next_doubt(text, from)) is some(doubt) {
+  while in_background(() => Checker { dictionary, taught }.next_doubt(text, from)) is some(doubt) {
     connection.send(protocol.question_line(doubt))
-    if settle(edit connection, doubt, edit draft) is :stop { break }
+    if settle(edit connection, doubt, edit draft, edit taught) is :stop { break }
     from = doubt.end()
   }
 
@@ -73,10 +79,15 @@ fn review(edit connection: Connection, dictionary: Dictionary, document: [u8]) {
 type Next = go_on | stop
 
 // Reads answers until one of them can be carried out.
-fn settle(edit connection: Connection, doubt: Doubt, edit draft: Draft) -> Next {
+fn settle(
+  edit connection: Connection,
+  doubt: Doubt,
+  edit draft: Draft,
+  edit taught: Learned,
+) -> Next {
   loop {
     answer = read_answer(edit connection)
-    return carry_out(answer, doubt, edit draft) catch refusal {
+    return carry_out(answer, doubt, edit draft, edit taught) catch refusal {
       refuse(edit connection, refusal)
       continue
     }
@@ -94,11 +105,14 @@ fn read_answer(edit connection: Connection) -> Answer {
   }
 }
 
-fn carry_out(answer: Answer, doubt: Doubt, edit draft: Draft) -> Next {
+fn carry_out(answer: Answer, doubt: Doubt, edit draft: Draft, edit taught: Learned) -> Next {
   match answer {
     :replace(text) => correct(edit draft, doubt, writing.adapt_typed(text, doubt.word))
     :exact(text) => correct(edit draft, doubt, text)
     :skip => {}
+    :learn => {
+      if not taught.add(doubt.word) { fail Refusal.learned_full }
+    }
     :finish => return :stop
   }
 
