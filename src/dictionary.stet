@@ -2,11 +2,13 @@
 // is built, so that checking a word is a lookup.
 import unicode
 import ./affix { Group, Stem }
+import ./lexicon { Lexicon }
 import ./writing
 
 pub data Entry {
   stem: Stem,
-  needs_affix: Bool = false,  // The bare stem isn't a word.
+  needs_affix: Bool = false,         // The bare stem isn't a word.
+  is_never_suggested: Bool = false,  // as for a rude word
 }
 
 // Whether the entry makes `word`, as the bare stem or with affixes that the stem allows.
@@ -26,18 +28,25 @@ spec fn is_in_capitals(word: Str, written: Str) -> Bool {
   unicode.upper(word) returns _ and unicode.upper(word) == written
 }
 
-pub type Dictionary { words: Set<Text> = Set(), in_capitals: Set<Text> = Set() }
+pub type Dictionary {
+  words: Set<Text> = Set(),
+  in_capitals: Set<Text> = Set(),
+  never_suggested: Set<Text> = Set(),  // in capitals
+  pub readonly lexicon: Lexicon = Lexicon.new(),
+}
   claim every shouted in @in_capitals {
     any word in @words { is_in_capitals(word, shouted) }
   }
 
-fn Dictionary.add(edit self, word: Text) {
+fn Dictionary.add(edit self, word: Text, is_never_suggested: Bool) {
   claim every other: Text {
     @words.has(other) == (other == word or (old @words).has(other))
   }
 
-  @words.add(word)
-  @in_capitals.add(unicode.upper(word))
+  if @words.add(word) { @lexicon.add(word) }
+  shouted = unicode.upper(word)
+  if is_never_suggested { @never_suggested.add(shouted) }
+  @in_capitals.add(shouted)
 }
 
 pub fn build(groups: [Group], entries: [Entry]) -> Dictionary {
@@ -47,7 +56,7 @@ pub fn build(groups: [Group], entries: [Entry]) -> Dictionary {
 
   var dictionary = Dictionary {}
   for entry in entries {
-    for word in forms(groups, entry) { dictionary.add(word) }
+    for word in forms(groups, entry) { dictionary.add(word, entry.is_never_suggested) }
   }
 
   dictionary
@@ -70,4 +79,8 @@ pub fn Dictionary.accepts(self, written: Str) -> Bool {
   if @words.has(word) or @in_capitals.has(word) { return true }
   lowered = unicode.lower(word)
   @words.has(lowered) and writing.capitalize(lowered) == word
+}
+
+pub fn Dictionary.is_never_suggested(self, written: Str) -> Bool {
+  @never_suggested.has(unicode.upper(writing.normalize(written)))
 }

@@ -15,7 +15,7 @@ fn bad_line(problem: Str) -> BadLine { BadLine { problem } }
 // that isn't understood is refused, since it may be there to rule a word out.
 const ignored_directives = """
   NAME VERSION HOME LANG TRY KEY MAP PHONE REP WORDCHARS BREAK ICONV OCONV MAXNGRAMSUGS MAXDIFF
-  ONLYMAXDIFF NOSPLITSUGS SUGSWITHDOTS NOSUGGEST COMPOUNDMIN COMPOUNDRULE COMPOUNDFLAG
+  ONLYMAXDIFF NOSPLITSUGS SUGSWITHDOTS COMPOUNDMIN COMPOUNDRULE COMPOUNDFLAG
   """
 
 type FlagStyle = one_letter | two_letters | numbers
@@ -26,6 +26,7 @@ type Affixes {
   groups: List<Group> = [],
   rules_owed: Int = 0,  // how many more rules the last group's heading announced
   needs_affix: Flag? = none,
+  no_suggest: Flag? = none,
   only_in_compound: Flag? = none,
 }
 
@@ -111,6 +112,7 @@ fn Affixes.read_line(edit self, line: Str) {
     ["FLAG", "long", ..] => @flag_style = :two_letters
     ["FLAG", "num", ..] => @flag_style = :numbers
     ["NEEDAFFIX", flag, ..] => @needs_affix = @flag(flag)
+    ["NOSUGGEST", flag, ..] => @no_suggest = @flag(flag)
     ["ONLYINCOMPOUND", flag, ..] => @only_in_compound = @flag(flag)
     else => {
       if not ignored_directives.words().has(fields[0]) {
@@ -142,7 +144,11 @@ fn Affixes.parse_entry(self, line: Str) -> Entry? {
   }
 
   if has_flag(stem, @only_in_compound) { return none }
-  Entry { stem, needs_affix: has_flag(stem, @needs_affix) }
+  Entry {
+    stem,
+    needs_affix: has_flag(stem, @needs_affix),
+    is_never_suggested: has_flag(stem, @no_suggest),
+  }
 }
 
 fn lines_of(text: Str) -> List<Str> { text.trim_prefix("\u{feff}").lines() }

@@ -1,10 +1,15 @@
 // The words that one session has been taught. They take no affixes, since no stem allows any.
 import unicode
+import ./lexicon { Lexicon }
 import ./writing
 
 pub const max_total_size = 256 << 10  // in bytes, which is some 30,000 words
 
-pub type Learned { keys: Set<Text> = Set(), pub readonly total_size: Size = 0 }
+pub type Learned {
+  keys: Set<Text> = Set(),
+  pub readonly total_size: Size = 0,
+  pub readonly lexicon: Lexicon = Lexicon.new(),
+}
   claim @total_size <= max_total_size
 
   // Nothing is ever forgotten.
@@ -32,7 +37,7 @@ pub fn Learned.add(edit self, word: Str) -> Bool {
   }
 
   if @total_size + word.size > max_total_size { return false }
-  @keys.add(key_of(word))
+  if @keys.add(key_of(word)) { @lexicon.add(writing.normalize(word)) }
   @total_size += word.size
   true
 }

@@ -198,10 +198,10 @@ test "a learned word isn't questioned again, in any document or dictionary" with
   with_server(() => {
     begin("ann")
     expect review("ann", "Zzzz zzzz ZZZZ zzzzs") == "UNKNOWN 0 Zzzz\n"
-    expect send("ann", "LEARN\n") == "UNKNOWN 15 zzzzs\n"
+    expect send("ann", "LEARN\n") == "UNKNOWN 15 zzzzs: Zzzz\n"
     expect send("ann", "SKIP\n") == done("Zzzz zzzz ZZZZ zzzzs")
     expect send("ann", "USE fr\n") == "OK\n"
-    expect review("ann", "le zzzz zzzzs") == "UNKNOWN 8 zzzzs\n"
+    expect review("ann", "le zzzz zzzzs") == "UNKNOWN 8 zzzzs: Zzzz\n"
   })
 }
 
@@ -228,5 +228,21 @@ test "callers that review at once keep their own documents and learned words" wi
     close("zzzz")
     begin("zzzz")
     expect review("zzzz", "zzzz") == "UNKNOWN 0 zzzz\n"
+  })
+}
+
+test "a caller picks a suggestion by its number" with scenarios {
+  with_server(() => {
+    begin("ann")
+    expect review("ann", "Teh CITYS, alot") == "UNKNOWN 0 Teh: The\n"
+    for number in [0, 2] {
+      expect send("ann", "PICK {number}\n")
+        == "ERROR no-such-suggestion suggestions are counted from 1\n"
+    }
+
+    expect send("ann", "PICK one\n").starts_with("ERROR answer-expected")
+    expect send("ann", "PICK 1\n") == "UNKNOWN 4 CITYS: CITY, CITIES, CATS\n"
+    expect send("ann", "PICK 2\n") == "UNKNOWN 11 alot: lot, a lot, at\n"
+    expect send("ann", "PICK 2\n") == done("The CITIES, a lot")
   })
 }

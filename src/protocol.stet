@@ -7,7 +7,7 @@ pub const max_document_size = 4 << 20
 pub const max_corrected_size = 2 * max_document_size
 
 // What to do about the doubtful word.
-pub type Answer = replace(Text) | exact(Text) | skip | learn | finish
+pub type Answer = pick(Int) | replace(Text) | exact(Text) | skip | learn | finish
 
 pub type Command =
   | dictionaries
@@ -23,6 +23,7 @@ pub table Refusal    | code: Str            | explanation: Str {
   no_dictionary      | "no-dictionary"      | "choose one with USE first"
   not_reviewing      | "not-reviewing"      | "send a document with REVIEW first"
   answer_expected    | "answer-expected"    | "answer for the word, or FINISH"
+  no_such_suggestion | "no-such-suggestion" | "suggestions are counted from 1"
   too_large          | "too-large"          | "the corrected document would be over its limit"
   learned_full       | "learned-full"       | "this session has no room for the word"
 }
@@ -57,6 +58,7 @@ fn parse_line(name: Str, argument: Str?) -> Command {
   match (name.upper_ascii()[..], argument) {
     ("DICTIONARIES", none) => :dictionaries
     ("USE", some(chosen)) => :use(chosen)
+    ("PICK", some(digits)) => :answer(:pick(digits.parse_digits(10) else return :unknown))
     ("REPLACE", some(text)) if not text.is_empty() => :answer(:replace(text))
     ("EXACT", some(text)) => :answer(:exact(text))
     ("SKIP", none) => :answer(:skip)
@@ -80,7 +82,12 @@ pub fn read_command(edit connection: Connection) -> Command {
   parse_line(name, argument)
 }
 
-pub fn question_line(doubt: Doubt) -> Text { "UNKNOWN {doubt.start} {doubt.word}\n" }
+pub data Question { doubt: Doubt, suggestions: List<Text> }
+
+pub fn Question.line(self) -> Text {
+  offer = if @suggestions.is_empty() { "" } else { ": {@suggestions.join(", ")}" }
+  "UNKNOWN {@doubt.start} {@doubt.word}{offer}\n"
+}
 
 pub fn send_document(edit connection: Connection, document: [u8]) {
   connection.send(concat(["DONE {document.size}\n", document, "\n"]))

@@ -9,7 +9,8 @@ import ./dictionary { Dictionary }
 import ./draft { Draft }
 import ./learned { Learned }
 import ./prose
-import ./protocol { Answer, Goodbye, Refusal }
+import ./protocol { Answer, Goodbye, Question, Refusal }
+import ./suggest
 import ./writing
 
 pub const options: listener.Options = listener.Options {
@@ -58,6 +59,11 @@ fn in_background<R: Copy + Owned>(work: pure fn() -> R) -> R {
     else fail if tasks.is_canceled() { EndReason.draining } else { EndReason.full }
 }
 
+fn next_question(checker: Checker, text: [u8], from: Size) -> Question? {
+  doubt = try checker.next_doubt(text, from)
+  Question { suggestions: suggest.corrections(checker, doubt.word), doubt }
+}
+
 // Asks about each doubtful word in turn, and then sends the document back.
 fn review(
   edit connection: Connection,
@@ -67,10 +73,11 @@ fn review(
 ) {
   text = in_background(() => prose.of(document))
   var draft = Draft.new(document), from: Size = 0
-  while in_background(() => Checker { dictionary, taught }.next_doubt(text, from)) is some(doubt) {
-    connection.send(protocol.question_line(doubt))
-    if settle(edit connection, doubt, edit draft, edit taught) is :stop { break }
-    from = doubt.end()
+  loop {
+    next = in_background(() => next_question(Checker { dictionary, taught }, text, from))
+    question = next else break
+    if ask(edit connection, question, edit draft, edit taught) is :stop { break }
+    from = question.doubt.end()
   }
 
   protocol.send_document(edit connection, draft.finish())
@@ -78,16 +85,17 @@ fn review(
 
 type Next = go_on | stop
 
-// Reads answers until one of them can be carried out.
-fn settle(
+// Sends the question, and reads answers until one of them can be carried out.
+fn ask(
   edit connection: Connection,
-  doubt: Doubt,
+  question: Question,
   edit draft: Draft,
   edit taught: Learned,
 ) -> Next {
+  connection.send(question.line())
   loop {
     answer = read_answer(edit connection)
-    return carry_out(answer, doubt, edit draft, edit taught) catch refusal {
+    return carry_out(answer, question, edit draft, edit taught) catch refusal {
       refuse(edit connection, refusal)
       continue
     }
@@ -105,8 +113,13 @@ fn read_answer(edit connection: Connection) -> Answer {
   }
 }
 
-fn carry_out(answer: Answer, doubt: Doubt, edit draft: Draft, edit taught: Learned) -> Next {
+fn carry_out(answer: Answer, question: Question, edit draft: Draft, edit taught: Learned) -> Next {
+  doubt = question.doubt
   match answer {
+    :pick(number) => {
+      if not 1 <= number <= question.suggestions.size { fail Refusal.no_such_suggestion }
+      correct(edit draft, doubt, question.suggestions[number - 1])
+    }
     :replace(text) => correct(edit draft, doubt, writing.adapt_typed(text, doubt.word))
     :exact(text) => correct(edit draft, doubt, text)
     :skip => {}

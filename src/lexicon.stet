@@ -1,0 +1,58 @@
+// A list of words that can be searched for those that look like a misspelling.
+import spelling
+import text_search
+import ./words
+
+// Longer words are neither suggested nor given suggestions, which bounds the work for each.
+pub const max_word_size = 128
+
+// A summary of a word, which rules out nearly all of a lexicon without comparing any text.
+// `letters` has a bit for each letter that occurs, and several letters may share one.
+data Outline { length: Int, letters: u64 }
+
+fn outline_of(folded: Str) -> Outline {
+  var letters: u64 = 0
+  for c in folded.chars { letters |= u64(1) << (Int(c) % 64) }
+  Outline { length: folded.char_count(), letters }
+}
+
+// Each edit adds at most one letter, and removes at most one.
+fn Outline.may_be_within(self, other: Outline, edits: Int) -> Bool {
+  (@length - other.length).abs() <= edits
+    and (@letters & ~other.letters).count_ones() <= edits
+    and (other.letters & ~@letters).count_ones() <= edits
+}
+
+data Listing { outline: Outline, word: Text }
+
+pub type Lexicon { listings: List<Listing> = [] }
+
+pub fn Lexicon.new() -> Lexicon { Lexicon {} }
+
+// An entry such as "e-mail" or "3rd" is left out, since a review wouldn't read it as one word.
+pub fn Lexicon.add(edit self, word: Str) {
+  if word.size <= max_word_size and words.is_one_word(word) {
+    @listings.push(Listing { outline: outline_of(text_search.fold(word)), word })
+  }
+}
+
+// An edit adds, drops or changes a letter, or swaps two that are next to each other. Capitals and
+// accents don't count. `odd_letters` counts those that only one of the two words has.
+pub data Match { word: Text, edits: Int, odd_letters: Int }
+
+// Returns the words within two edits of `typed`. If it has under four letters, that would match
+// nearly any short word, so only one edit is allowed.
+pub fn Lexicon.near(self, typed: Str) -> List<Match> {
+  folded = text_search.fold(typed)
+  outline = outline_of(folded)
+  max_edits = if outline.length < 4 { 1 } else { 2 }
+  var matches = List<Match>()
+  for listing in @listings {
+    if not listing.outline.may_be_within(outline, max_edits) { continue }
+    edits = spelling.distance(text_search.fold(listing.word), folded, max_edits) else continue
+    odd_letters = (listing.outline.letters ^ outline.letters).count_ones()
+    matches.push(Match { word: listing.word, edits, odd_letters })
+  }
+
+  matches
+}

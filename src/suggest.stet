@@ -1,0 +1,57 @@
+// Suggests corrections for a doubtful word.
+import unicode
+import ./checker { Checker }
+import ./lexicon { Match }
+import ./words
+import ./writing
+
+pub const max_suggestions = 8
+
+// Orders matches from the likeliest. A dictionary doesn't say how common its words are, so this
+// goes by how people slip: they swap and double letters, and seldom get the first one wrong.
+fn rank(found: Match, typed: Str) -> (Int, Bool, Int, Int, Text) {
+  is_unlikely_name = writing.has_capital(found.word) and not writing.has_capital(typed)
+  shared_start = unicode.lower(found.word).common_prefix(unicode.lower(typed)).size
+  (found.edits, is_unlikely_name, found.odd_letters, -shared_start, found.word)
+}
+
+// Returns each way to put a space in `word`, as "alot" becomes "a lot".
+fn splits(word: Str) -> List<Text> {
+  var phrases = List<Text>()
+  for at in 1..word.size {
+    first = word.slice(0, at) else continue
+    second = word.slice(at, word.size) else continue
+    if words.is_one_word(first) and words.is_one_word(second) { phrases.push("{first} {second}") }
+  }
+
+  phrases
+}
+
+// Returns guesses, likeliest first and capitalized like `word`. Nothing has checked them yet.
+fn guesses(checker: Checker, word: Str) -> List<Text> {
+  if word.size > lexicon.max_word_size { return [] }
+  typed = writing.normalize(word)
+  var matches = checker.dictionary.lexicon.near(typed) + checker.taught.lexicon.near(typed)
+  matches.sort_by(found => rank(found, typed))
+  cased = matches.map(found => writing.imitate(found.word, word))
+
+  // A missing space is one edit too.
+  close_count = matches.count(found => found.edits <= 1)
+  cased[..close_count] + splits(word) + cased[close_count..]
+}
+
+pub fn corrections(checker: Checker, word: Str) -> List<Text> {
+  // A review of any suggestion would find nothing to ask about.
+  claim every suggestion in result { checker.next_doubt(suggestion, 0) is none }
+  claim result.size <= max_suggestions
+
+  var suggestions = List<Text>()
+  for guess in guesses(checker, word) {
+    if suggestions.size == max_suggestions { break }
+    if checker.next_doubt(guess, 0) is not none { continue }
+    if guess.words().any(part => checker.dictionary.is_never_suggested(part)) { continue }
+    suggestions.push_unique(guess)
+  }
+
+  suggestions
+}
