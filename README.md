@@ -1,3 +1,72 @@
 # Interactive Spelling Session
 
-A TCP server that walks a caller through a document, one doubtful word at a time. SPEC.md has the brief.
+A TCP server that walks a caller through a document one doubtful word at a time. It stops at each
+unknown word, suggests corrections, waits to hear whether to replace, skip or learn it, and then
+returns the corrected document. It passes over addresses and marked code.
+
+## Try it
+
+    stet build
+    tmp/main --listen 127.0.0.1:7070 --dictionaries dictionaries
+
+Then connect with `nc 127.0.0.1 7070`, and type the lines that are marked `>`.
+
+    < READY spelling 1
+    > USE en
+    < OK
+    > REVIEW 55
+    > Teh fox visited Zorb's CITYS. See `wrk` at zorb.example
+    < UNKNOWN 0 Teh: The
+    > PICK 1
+    < UNKNOWN 16 Zorb's: Word's
+    > LEARN
+    < UNKNOWN 23 CITYS: CITY, CITY'S, CITIES, ITS, CATS, IT'S, CAT'S
+    > REPLACE cities
+    < DONE 56
+    < The fox visited Zorb's CITIES. See `wrk` at zorb.example
+    > QUIT
+    < BYE quit
+
+The server has no sign-in and no TLS, so listen where only your tools can reach it. It saves nothing.
+
+## Protocol
+Commands and replies are lines of UTF-8. A command may be in either case, and may end in LF or
+CR LF. Each gets one reply, so they can be sent ahead. Sizes and offsets count bytes.
+
+| Command | What it does | Reply |
+|-|-|-|
+| `DICTIONARIES` | Lists the names | `DICTIONARIES en fr` |
+| `USE name` | Chooses a dictionary | `OK` |
+| `REVIEW size`, then that many bytes and a line ending | Starts a review | `UNKNOWN` or `DONE` |
+| `QUIT` | Ends the session, at any time | `BYE quit` |
+
+`UNKNOWN offset word: first, second` asks about the word at that offset in the document as it was
+sent. It has up to eight suggestions, likeliest first, and no colon if it has none. Each answer gets
+the next `UNKNOWN`, or `DONE size`, followed by the corrected document and an LF.
+
+| Answer | What it does |
+|-|-|
+| `PICK n` | Replaces the word with suggestion n, counting from 1 |
+| `REPLACE text` | Replaces it with the text. Text with no capitals takes the word's capitalization |
+| `EXACT text` | Replaces it with exactly the text, which may be empty |
+| `SKIP` | Leaves it, this once |
+| `LEARN` | Leaves it, and accepts it in any capitalization until the connection closes |
+| `FINISH` | Leaves it and the rest of the document |
+
+`ERROR code explanation` means that the command had no effect, and that any question still stands.
+The codes are `unknown-dictionary`, `no-dictionary`, `not-reviewing`, `answer-expected`,
+`no-such-suggestion`, `too-large` and `learned-full`.
+
+`BYE code` ends the session, and drops any review. The codes are `quit`, `bad-command` (only outside
+a review), `bad-size`, `too-large`, `line-too-long`, `idle`, `full` and `shutdown`.
+
+A line may have 4 KiB, a document 4 MiB, its corrected version 8 MiB, and a session's learned words
+256 KiB in all. A caller may be silent for 30 minutes between commands.
+
+## Dictionaries
+Each `NAME.dic` in the folder, with its `NAME.aff`, is read at the start. They're in Hunspell's
+format, in UTF-8. The `en` here is a sample of some 200 stems, so bring a full one for real use.
+
+`PFX`, `SFX`, `FLAG`, `NEEDAFFIX`, `NOSUGGEST` and `ONLYINCOMPOUND` are understood. Directives that
+only tune suggestions or allow compounds are ignored (src/hunspell.stet lists them). Any other
+directive, or an affix with flags of its own, stops the server from starting, and it names the line.

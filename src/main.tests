@@ -246,3 +246,24 @@ test "a caller picks a suggestion by its number" with scenarios {
     expect send("ann", "PICK 2\n") == done("The CITIES, a lot")
   })
 }
+
+const sample_aff: [u8] = embed "../dictionaries/en.aff"
+const sample_dic: [u8] = embed "../dictionaries/en.dic"
+
+test "the session in README.md, with the sample dictionary" with scenarios {
+  scenarios.run(
+    main,
+    settings: ["--listen", "127.0.0.1:8090", "--dictionaries", "dictionaries"],
+    files: [("dictionaries/en.aff", sample_aff), ("dictionaries/en.dic", sample_dic)],
+    scene: () => {
+      begin("ann")
+      expect send("ann", "REVIEW 55\nTeh fox visited Zorb's CITYS. See `wrk` at zorb.example\n")
+        == "UNKNOWN 0 Teh: The\n"
+      expect send("ann", "PICK 1\n") == "UNKNOWN 16 Zorb's: Word's\n"
+      expect send("ann", "LEARN\n")
+        == "UNKNOWN 23 CITYS: CITY, CITY'S, CITIES, ITS, CATS, IT'S, CAT'S\n"
+      expect send("ann", "REPLACE cities\n")
+        == "DONE 56\nThe fox visited Zorb's CITIES. See `wrk` at zorb.example\n"
+    },
+  )
+}
