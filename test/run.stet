@@ -1,22 +1,151 @@
-// Tries the built server over real sockets. It's given the program's path in PROGRAM, and a free
-// port in PORT.
+// Tries the built server over real sockets, with a dictionary of real size, the largest documents
+// and many callers. It's given the program's path in PROGRAM, and a free port in PORT.
 import exec
 import io
 import net
+import random
 import settings
+import tasks
+import server/listener { Connection }
+
+const max_document_size = 4 << 20
+
+// Makes 60,000 stems and about 360,000 words. Only "cat" has a c in it.
+fn write_dictionary() {
+  var rng = random.new(1), dic = "60000\ncat/S\n"
+  letters = "aaabdeeeefghiiklmnnooprrssttuvwy"
+  for _ in 0..60_000 {
+    for _ in 0..5 + rng.below(6) { dic.push_char(Char(letters[rng.below(letters.size)])) }
+    dic.add("/SU\n")
+  }
+
+  io.make_folders("words")
+  io.save("words/en.aff", "PFX U Y 1\nPFX U 0 un\nSFX S Y 2\nSFX S 0 s\nSFX S 0 ing\n")
+  io.save("words/en.dic", dic)
+}
+
+fn read_line(edit caller: Connection) -> Text { caller.read_line(8 << 20).utf8_lossy() }
+
+fn expect_line(edit caller: Connection, start: Str) {
+  line = read_line(edit caller)
+  if not line.starts_with(start) {
+    panic("expected {start.first_bytes(80)}, got {line.first_bytes(80)}")
+  }
+}
+
+fn expect_document(edit caller: Connection, document: [u8]) {
+  expect_line(edit caller, "DONE {document.size}")
+  if caller.read_exact(document.size + 1) != concat([document, "\n"]) { panic("wrong document") }
+}
+
+fn send_document(edit caller: Connection, document: [u8]) {
+  caller.send(concat(["REVIEW {document.size}\n", document, "\n"]))
+}
+
+fn with_session(port: net.Port, name: Str, work: fn(edit Connection) fails listener.EndReason) {
+  started = Clock.monotonic()
+  socket = net.connect("127.0.0.1", port)
+  var caller = listener.wrap_outgoing(socket.id(), 60s)
+  caller.send("USE en\n")
+  expect_line(edit caller, "READY")
+  expect_line(edit caller, "OK")
+  work(edit caller)
+  if not name.is_empty() { Console.print("{name}: {Clock.monotonic() - started}") }
+}
+
+// The largest document that is `filler` over and over, and then one typo.
+fn largest_document(edit caller: Connection, filler: Str) {
+  body = filler.repeat((max_document_size - 6) / filler.size).pad_end(max_document_size - 6)
+  send_document(edit caller, "{body}\n\nCtas")
+  expect_line(edit caller, "UNKNOWN {max_document_size - 4} Ctas: Cats")
+  caller.send("PICK 1\n")
+  expect_document(edit caller, "{body}\n\nCats")
+}
+
+fn largest_word(edit caller: Connection, word: Str) {
+  send_document(edit caller, word)
+  expect_line(edit caller, "UNKNOWN 0 {word}")
+  caller.send("LEARN\nSKIP\n")
+  expect_line(edit caller, "ERROR learned-full")
+  expect_document(edit caller, word)
+}
+
+// Each replacement adds 4,000 bytes, so the 2,097th would take the document past 8 MiB.
+fn largest_correction(edit caller: Connection) {
+  long = "x".repeat(4001)
+  send_document(edit caller, "c ".repeat(2100))
+  for _ in 0..2097 {
+    expect_line(edit caller, "UNKNOWN")
+    caller.send("EXACT {long}\n")
+  }
+
+  expect_line(edit caller, "ERROR too-large")
+  caller.send("FINISH\n")
+  expect_document(edit caller, "{long} ".repeat(2096) + "c ".repeat(4))
+}
+
+// Fills the quota with 2,048 words that all look alike, which is the most work for suggestions.
+fn most_learned(edit caller: Connection) {
+  taught = List.filled_by(2049, n => n.to_radix(2, 128).replace("0", "c").replace("1", "d"))
+  send_document(edit caller, taught.join(" "))
+  for _ in taught {
+    expect_line(edit caller, "UNKNOWN")
+    caller.send("LEARN\n")
+  }
+
+  expect_line(edit caller, "ERROR learned-full")
+  caller.send("SKIP\n")
+  expect_document(edit caller, taught.join(" "))
+  send_document(edit caller, taught[..2048].join(" "))
+  expect_document(edit caller, taught[..2048].join(" "))
+}
+
+fn short_review(edit caller: Connection, number: Int) {
+  send_document(edit caller, "{number} ctas ".repeat(10))
+  for _ in 0..10 {
+    expect_line(edit caller, "UNKNOWN")
+    caller.send("PICK 1\n")
+  }
+
+  expect_document(edit caller, "{number} cats ".repeat(10))
+}
 
 fn main() {
   program = Env.get("PROGRAM") else panic("PROGRAM isn't set")
   port = settings.port("PORT") else panic("PORT isn't set")
-  io.make_folders("words")
-  io.save("words/en.aff", "")
-  io.save("words/en.dic", "1\ncat\n")
+  write_dictionary()
   command = exec.any_program(program, ["--listen", "127.0.0.1:{port}", "--dictionaries", "words"])
   :started(server) = exec.start(command, exec.Start { output: :pipe, error: :inherit })
     else panic("the server didn't start")
   if Exec.stream(server, :output)?.next() is none { panic("the server didn't start") }
 
-  client = net.connect("127.0.0.1", port)
-  if (client.next() else []) != "READY spelling 1\n" { panic("no greeting") }
+  // After the first, these are shapes that would take a careless scanner quadratic time.
+  unclosed_runs = List.filled_by(2800, n => "cat{"`".repeat(n + 1)}").join(" ")
+  long_run = "cat {"`".repeat(max_document_size - 10)}"
+  for filler in [
+    "Cats, cat. ",
+    "`1",
+    "\n",
+    "cat-",
+    "1.",
+    "/",
+    "~~~\n~~~\n",
+    long_run,
+    unclosed_runs,
+  ] {
+    with_session(
+      port,
+      "4 MiB of {filler.first_bytes(11).replace("\n", "⏎")}",
+      caller => largest_document(edit caller, filler),
+    )
+  }
+
+  for word in ["c".repeat(max_document_size), "c" + "\u{301}\u{323}".repeat((1 << 20) - 1)] {
+    with_session(port, "one word of 4 MiB", caller => largest_word(edit caller, word))
+  }
+
+  with_session(port, "the largest correction", caller => largest_correction(edit caller))
+  with_session(port, "the most learned", caller => most_learned(edit caller))
+  _ = tasks.map_index(50, n => with_session(port, "", caller => short_review(edit caller, n)))
   if exec.stop(server, :term, 10s) is not :exited(0) { panic("the server didn't stop cleanly") }
 }
