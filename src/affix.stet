@@ -37,6 +37,14 @@ fn Rule.fits(self, side: Side, base: Str) -> Bool {
 
 // Returns none if the rule doesn't suit `base`, or would leave nothing of it.
 fn Rule.apply(self, side: Side, base: Str) -> Text? {
+  claim if result is some(word) {
+    spec kept = base.size - @strip.size
+    kept > 0 and match side {
+      :prefix => base.starts_with(@strip) and word.bytes == @add.bytes + base.bytes[@strip.size..]
+      :suffix => base.ends_with(@strip) and word.bytes == base.bytes[..kept] + @add.bytes
+    }
+  }
+
   if base.size <= @strip.size or not @fits(side, base) { return none }
   match side {
     :prefix => @add + try base.strip_prefix(@strip)

@@ -33,6 +33,9 @@ pub fn handle_connection(edit connection: Connection, catalog: Catalog) {
 fn refuse(edit connection: Connection, refusal: Refusal) { connection.send(refusal.line()) }
 
 fn serve_commands(edit connection: Connection, catalog: Catalog) {
+  // A session starts with no learned words, and never starts over.
+  claim Learned.new.calls.size <= 1
+
   var chosen: read Dictionary? = none, taught = Learned.new()
   loop {
     match protocol.read_command(edit connection) {
@@ -60,6 +63,16 @@ fn in_background<R: Copy + Owned>(work: pure fn() -> R) -> R {
 }
 
 fn next_question(checker: Checker, text: [u8], from: Size) -> Question? {
+  // The caller is never asked about a word that it has taught, or that's in the dictionary.
+  claim if result is some(question) {
+    not checker.taught.has(question.doubt.word)
+      and not checker.dictionary.accepts(question.doubt.word)
+  }
+
+  claim if result is some(question) {
+    every suggestion in question.suggestions { checker.next_doubt(suggestion, 0) is none }
+  }
+
   doubt = try checker.next_doubt(text, from)
   Question { suggestions: suggest.corrections(checker, doubt.word), doubt }
 }
@@ -71,6 +84,12 @@ fn review(
   edit taught: Learned,
   document: [u8],
 ) {
+  // What's sent back is a draft of the document, which only the caller's answers have changed.
+  claim before Draft.new(original) { original == document }
+  claim before carry_out(answer, _, _, _) { last read_answer returned answer }
+  claim never uses Draft.replace except [carry_out]
+  claim before protocol.send_document(_, corrected) { last Draft.finish returned corrected }
+
   text = in_background(() => prose.of(document))
   var draft = Draft.new(document), from: Size = 0
   loop {
@@ -114,6 +133,21 @@ fn read_answer(edit connection: Connection) -> Answer {
 }
 
 fn carry_out(answer: Answer, question: Question, edit draft: Draft, edit taught: Learned) -> Next {
+  // Only an answer that asks for it changes the document, and then just in the word's place.
+  claim if fails or answer is :skip | :learn | :finish { draft.text() == (old draft).text() }
+  claim Draft.replace.calls.size <= 1
+  claim before Draft.replace(_, start, end, replacement) {
+    start == question.doubt.start and end == question.doubt.end() and match answer {
+      :pick(number) => 1 <= number <= question.suggestions.size
+        and replacement == question.suggestions[number - 1].bytes
+      :replace(text) => replacement == writing.adapt_typed(text, question.doubt.word).bytes
+      :exact(text) => replacement == text.bytes
+      :skip | :learn | :finish => false
+    }
+  }
+
+  claim if succeeds and answer is :learn { taught.has(question.doubt.word) }
+
   doubt = question.doubt
   match answer {
     :pick(number) => {
