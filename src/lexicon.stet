@@ -1,6 +1,6 @@
 // A list of words that can be searched for those that look like a misspelling.
-import spelling
 import text_search
+import ./distance
 import ./words
 
 // Longer words are neither suggested nor given suggestions, which bounds the work for each.
@@ -36,8 +36,8 @@ pub fn Lexicon.add(edit self, word: Str) {
   }
 }
 
-// An edit adds, drops or changes a letter, or swaps two that are next to each other. Capitals and
-// accents don't count. `odd_letters` counts those that only one of the two words has.
+// `edits` doesn't count capitals and accents. `odd_letters` is how many different letters only one
+// of the two words has.
 pub data Match { word: Text, edits: Int, odd_letters: Int }
 
 // Returns the words within two edits of `typed`. If it has under four letters, that would match
@@ -45,11 +45,13 @@ pub data Match { word: Text, edits: Int, odd_letters: Int }
 pub fn Lexicon.near(self, typed: Str) -> List<Match> {
   folded = text_search.fold(typed)
   outline = outline_of(folded)
+  letters = folded.char_list()
   max_edits = if outline.length < 4 { 1 } else { 2 }
   var matches = List<Match>()
   for listing in @listings {
     if not listing.outline.may_be_within(outline, max_edits) { continue }
-    edits = spelling.distance(text_search.fold(listing.word), folded, max_edits) else continue
+    edits =
+      distance.within(text_search.fold(listing.word).char_list(), letters, max_edits) else continue
     odd_letters = (listing.outline.letters ^ outline.letters).count_ones()
     matches.push(Match { word: listing.word, edits, odd_letters })
   }

@@ -35,6 +35,7 @@ fn spell(letters: [Letter]) -> Text { letters.first_items(6).map(letter => lette
 test "the outline never rules out a word that is near" (listed: List<Letter>, typed: List<Letter>) {
   word = "a{spell(listed)}"
   slip = spell(typed)
-  edits = spelling.distance(word, slip, if slip.char_count() < 4 { 1 } else { 2 })
+  edits =
+    distance.within(word.char_list(), slip.char_list(), if slip.char_count() < 4 { 1 } else { 2 })
   expect near([word], slip) == if edits is some(count) { "{word}:{count}" } else { "" }
 }
