@@ -2,7 +2,7 @@
 import ./words
 
 const inner_marks = ascii_set("._-+%@/\\:~=&?#")
-const url_enders = ascii_set(" \t\r\n\u{b}\u{c}<>\"`")
+const url_enders = "<>\"`“”«»—…".char_list()
 
 // A piece is a run of what an address is made of: letters, digits and the marks among them.
 fn piece_end(text: [u8], start: Size) -> Size {
@@ -16,13 +16,12 @@ fn piece_end(text: [u8], start: Size) -> Size {
   at
 }
 
-// A URL may also have commas, brackets and most other ASCII marks.
+// A URL may also have commas, brackets, en dashes and most other marks.
 fn url_end(text: [u8], start: Size) -> Size {
   var at = start
-  while at < text.size and not url_enders.has(text[at]) {
-    (kind, size) = words.character_at(text, at)
-    if kind is :other and size > 1 { break }
-    at += size
+  while at < text.size {
+    if text.decode_char(at) is some((c, _)) and (c.is_space() or url_enders.has(c)) { break }
+    at += words.character_at(text, at).1
   }
 
   at

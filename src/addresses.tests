@@ -7,6 +7,7 @@ fn left_of(document: Str) -> Text {
 test "an address is left out" {
   address = each(
     "https://exampel.com/a_(b),c;d?e=f&g[]=h#top",
+    "https://exampel.org/wiki/Bose–Einstien·x",
     "http://[::1]:80/pth",
     "WWW.Exampel.Org/a,b",
     "exampel.com/pth",
@@ -25,6 +26,7 @@ test "an address is left out" {
   )
 
   expect left_of("see {address} now") == "see now"
+  expect left_of("see\u{a0}{address}\u{a0}now") == "see\u{a0} \u{a0}now"
   expect left_of("<{address}>") == "< >"
   expect left_of("see—{address}—now") == "see— —now"
 }
