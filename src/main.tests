@@ -267,3 +267,27 @@ test "the session in README.md, with the sample dictionary" with scenarios {
     },
   )
 }
+
+test "a document may arrive in parts, and a caller that leaves midway harms nobody" with scenarios {
+  with_server(() => {
+    begin("ann")
+    begin("bob")
+    expect send("ann", "REVIEW 8\nthe z") == "" and send("bob", "REVIEW 8\nthe q") == ""
+    close("bob")
+    expect send("ann", "zzz\r\n") == "UNKNOWN 4 zzzz\n"
+    expect send("ann", "REPLACE cat\n") == done("the cat")
+  })
+}
+
+test "a review that is cut off by QUIT or a shutdown returns no document" with scenarios {
+  with_server(() => {
+    for caller in ["ann", "bob"] {
+      begin(caller)
+      expect review(caller, "zzzz") == "UNKNOWN 0 zzzz\n"
+    }
+
+    expect last_words("ann", "QUIT\n") == "BYE quit\n"
+    send_sigterm()
+    expect last_words("bob", "") == "BYE shutdown\n"
+  })
+}
