@@ -22,3 +22,23 @@ SPEC.md is a brief, so these were decided here.
    learns it.
 5. It stops at every unknown word in my prose, in order, and never in an address or in marked code.
 6. A correction keeps the capitalization of the word that it replaces.
+
+## Other rules that a user would notice
+- A word is a run of letters, with any apostrophes inside it. Hyphens and slashes separate words, so
+  a dictionary entry such as `e-mail` or `ad hoc` is never matched or suggested.
+- A token with a digit, an inner underscore or a byte that isn't UTF-8 is passed over.
+- A word passes as it's listed, all in capitals, or with a first capital if it's listed with none.
+  So `paris` and `IPhone` are questioned.
+- Curly and straight apostrophes are the same, and so are composed and decomposed accents. Soft
+  hyphens are ignored. A suggestion has a curly apostrophe if the word had one.
+- A correction with capitals of its own keeps them: `Iphone` becomes `iPhone`, and `paris` `Paris`.
+- Addresses are URLs, mail addresses, `@handles`, the targets of Markdown links, paths such as
+  `/usr`, `~/bin` and `C:\Users`, and anything with a dot or a colon between letters, such as
+  `example.com`. But `end.Next` is read as two words, since it looks like a missing space.
+- A fence that is never closed runs to the end of the document. A backtick that isn't closed in its
+  paragraph marks nothing.
+- Suggestions are dictionary words and learned words within two edits (one, for a word of under four
+  letters), and ways to split the word in two. A word of over 128 bytes gets none.
+- A learned word takes no affixes. Text that the caller types as a replacement isn't checked.
+- One space follows a command's name, and any others are part of its argument.
+- The server exits with 2 for a bad option, and with 1 if it can't use a dictionary or listen.

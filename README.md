@@ -70,3 +70,31 @@ format, in UTF-8. The `en` here is a sample of some 200 stems, so bring a full o
 `PFX`, `SFX`, `FLAG`, `NEEDAFFIX`, `NOSUGGEST` and `ONLYINCOMPOUND` are understood. Directives that
 only tune suggestions or allow compounds are ignored (src/hunspell.stet lists them). Any other
 directive, or an affix with flags of its own, stops the server from starting, and it names the line.
+
+Every stem is spelled out with its affixes at the start, which takes about 80 MB for 360,000 words.
+At that size a question takes about a millisecond, and a 4 MiB document a fraction of a second.
+
+## What's proved, and what isn't
+Proved, for every input:
+- A replacement changes just the bytes in its place, and a draft that nothing replaces is the
+  original. Only `PICK`, `REPLACE` and `EXACT` make one, at the offsets of the question that they
+  answer. That those offsets hold the word that was shown, and the framing on the wire, are tested.
+- A dictionary's words are exactly its stems (but those that need an affix), and what they make
+  with the prefixes and suffixes that their own flags allow. It accepts those, and otherwise only
+  their capitalized forms. Reading the files, matching a rule's condition, and the rules for
+  capitals, accents and apostrophes are only tested.
+- `LEARN` adds its word unless the quota is full, a session's list never loses one, and the search
+  for the next question never returns a word that's on that list or in the dictionary.
+
+Checked on every call: each suggestion is put through the review's own search for unknown words, and
+dropped if that finds one. It's proved that none skips this check.
+
+Only tested: that a review stops at every unknown word, what counts as a word, an address or code,
+which suggestions are offered and in what order, following the original's capitalization, that each
+session has its own list of learned words, and the limits. Generated sessions are compared with a
+plain model (src/model.tests), and test/run.stet runs the largest inputs through the built server.
+
+## The code
+src/talk.stet holds the conversation, and protocol.stet its wire format. hunspell, affix and
+dictionary make the words. prose, code, addresses and words find what to check, checker decides, and
+suggest, lexicon and distance propose corrections. draft applies them.
