@@ -43,6 +43,7 @@ fn guesses(checker: Checker, word: Str) -> List<Text> {
 pub fn corrections(checker: Checker, word: Str) -> List<Text> {
   // A review of any suggestion would find nothing to ask about.
   claim every suggestion in result { checker.next_doubt(suggestion, 0) is none }
+  claim every suggestion in result { checker.unknown_words(suggestion, 0).is_empty() }
   claim result.size <= max_suggestions
 
   var suggestions = List<Text>()
