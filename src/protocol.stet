@@ -85,10 +85,21 @@ pub fn read_command(edit connection: Connection) -> Command {
 pub data Question { doubt: Doubt, suggestions: List<Text> }
 
 pub fn Question.line(self) -> Text {
+  // The line shows this question's own offset and word, and its suggestions in their order.
+  spec shown = "UNKNOWN ".bytes + signed_decimal(@doubt.start) + " ".bytes + @doubt.word.bytes
+  claim if @suggestions.is_empty() { result.bytes == shown + "\n".bytes }
+  claim if not @suggestions.is_empty() {
+    result.bytes == shown + ": ".bytes + @suggestions.join(", ").bytes + "\n".bytes
+  }
+
   offer = if @suggestions.is_empty() { "" } else { ": {@suggestions.join(", ")}" }
   "UNKNOWN {@doubt.start} {@doubt.word}{offer}\n"
 }
 
 pub fn send_document(edit connection: Connection, document: [u8]) {
+  claim before Connection.send(_, bytes) {
+    bytes == "DONE ".bytes + signed_decimal(document.size) + "\n".bytes + document + "\n".bytes
+  }
+
   connection.send(concat(["DONE {document.size}\n", document, "\n"]))
 }

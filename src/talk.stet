@@ -11,6 +11,7 @@ import ./learned { Learned }
 import ./prose
 import ./protocol { Answer, Goodbye, Question, Refusal }
 import ./suggest
+import ./words { Word }
 import ./writing
 
 pub const options: listener.Options = listener.Options {
@@ -58,6 +59,8 @@ fn serve_commands(edit connection: Connection, catalog: Catalog) {
 
 // Runs on another thread, so that a long document doesn't hold up the other sessions.
 fn in_background<R: Copy + Owned>(work: pure fn() -> R) -> R {
+  claim if succeeds { result == work() }
+
   cores.compute(work)
     else fail if tasks.is_canceled() { EndReason.draining } else { EndReason.full }
 }
@@ -73,8 +76,17 @@ fn next_question(checker: Checker, text: [u8], from: Size) -> Question? {
     every suggestion in question.suggestions { checker.next_doubt(suggestion, 0) is none }
   }
 
+  claim if result is none { checker.unknown_words(text, from).is_empty() }
+
   doubt = try checker.next_doubt(text, from)
   Question { suggestions: suggest.corrections(checker, doubt.word), doubt }
+}
+
+// Whether the review's next search is due to begin at `from`: at the start of the document, and
+// after that at the end of the word that was last asked about.
+spec fn is_due_at(from: Size) -> Bool {
+  (ask never called and from == 0)
+    or (last ask(_, question, _, _) returned :go_on and from == question.doubt.end())
 }
 
 // Asks about each doubtful word in turn, and then sends the document back.
@@ -90,10 +102,50 @@ fn review(
   claim never uses Draft.replace except [carry_out]
   claim before protocol.send_document(_, corrected) { last Draft.finish returned corrected }
 
+  // Each question is about the next unknown word of the prose, and none of its suggestions has one.
+  claim before ask(_, question, _, known) {
+    spec checker = Checker { dictionary, taught: known }
+    any from: Size {
+      is_due_at(from)
+        and checker.unknown_words(prose.of(document), from).first()
+          == Word { start: question.doubt.start, text: question.doubt.word }
+    }
+  }
+
+  claim before ask(_, question, _, known) {
+    every suggestion in question.suggestions {
+      Checker { dictionary, taught: known }.unknown_words(suggestion, 0).is_empty()
+    }
+  }
+
+  // Its offsets hold the word that it shows, in the document as that was sent.
+  claim before ask(_, question, draft, _) {
+    draft.original == document
+      and draft.position <= question.doubt.start
+      and question.doubt.end() <= document.size
+      and document[question.doubt.start..question.doubt.end()] == question.doubt.word.bytes
+  }
+
+  // The review ends only when the caller says so, or when no unknown word is left.
+  claim if succeeds {
+    last ask returned :stop or every from: Size {
+      if is_due_at(from) {
+        Checker { dictionary, taught }.unknown_words(prose.of(document), from).is_empty()
+      }
+    }
+  }
+
   text = in_background(() => prose.of(document))
   var draft = Draft.new(document), from: Size = 0
   loop {
+    invariant is_due_at(from) and draft.original == document and draft.position <= from
+
     next = in_background(() => next_question(Checker { dictionary, taught }, text, from))
+    prove text == prose.of(document)
+    prove if next is none {
+      Checker { dictionary, taught }.unknown_words(text, from).is_empty()
+    }
+
     question = next else break
     if ask(edit connection, question, edit draft, edit taught) is :stop { break }
     from = question.doubt.end()
@@ -111,6 +163,22 @@ fn ask(
   edit draft: Draft,
   edit taught: Learned,
 ) -> Next {
+  // The caller is sent this question first, and then nothing but refusals.
+  claim before Connection.send(_, bytes) {
+    if Connection.send never called {
+      bytes == question.line().bytes
+    } else {
+      any refusal: Refusal { bytes == refusal.line().bytes }
+    }
+  }
+
+  // An answer is applied to the question that was sent, and only FINISH stops the review.
+  claim before carry_out(_, answered, _, _) { answered == question and Connection.send returned _ }
+  claim if succeeds { (result is :stop) == last read_answer returned :finish }
+
+  claim draft.original == (old draft).original
+  claim draft.position == (old draft).position or draft.position == question.doubt.end()
+
   connection.send(question.line())
   loop {
     answer = read_answer(edit connection)
@@ -146,7 +214,12 @@ fn carry_out(answer: Answer, question: Question, edit draft: Draft, edit taught:
     }
   }
 
+  // An answer that asks for a change gets one, unless it's refused.
+  claim if succeeds and answer is :pick(_) | :replace(_) | :exact(_) { Draft.replace returned _ }
+
+  // LEARN teaches the word that was shown, and no other answer teaches anything.
   claim if succeeds and answer is :learn { taught.has(question.doubt.word) }
+  claim if fails or answer is not :learn { identical(taught, old taught) }
 
   doubt = question.doubt
   match answer {
