@@ -33,12 +33,32 @@ pub fn handle_connection(edit connection: Connection, catalog: Catalog) {
 
 fn refuse(edit connection: Connection, refusal: Refusal) { connection.send(refusal.line()) }
 
+// Whether LEARN was carried out for this word, or for another way of writing it.
+spec fn was_taught(word: Str) -> Bool {
+  any carry_out(answer, question, _, _) returned _ {
+    answer is :learn and learned.key_of(question.doubt.word) == learned.key_of(word)
+  }
+}
+
+spec fn has_learned_since(earlier: Learned, now: Learned) -> Bool {
+  every word: Text { now.has(word) == (earlier.has(word) or was_taught(word)) }
+}
+
 fn serve_commands(edit connection: Connection, catalog: Catalog) {
   // A session starts with no learned words, and never starts over.
   claim Learned.new.calls.size <= 1
 
+  // Each review starts with all the words that this caller has taught, and with no others.
+  claim before review(_, _, known, _) {
+    every word: Text { known.has(word) == was_taught(word) }
+  }
+
+  claim before review(_, _, _, document) { last protocol.read_command returned :review(document) }
+
   var chosen: read Dictionary? = none, taught = Learned.new()
   loop {
+    invariant every word: Text { taught.has(word) == was_taught(word) }
+
     match protocol.read_command(edit connection) {
       :dictionaries => connection.send("DICTIONARIES {catalog.keys().join(" ")}\n")
       :use(name) if catalog.has(name) => {
@@ -82,6 +102,31 @@ fn next_question(checker: Checker, text: [u8], from: Size) -> Question? {
   Question { suggestions: suggest.corrections(checker, doubt.word), doubt }
 }
 
+spec fn is_about_first(question: Question, unknown: [Word]) -> Bool {
+  unknown.first() == Word { start: question.doubt.start, text: question.doubt.word }
+}
+
+// Hands the search to another thread, and returns what it found.
+fn await_question(checker: Checker, text: [u8], from: Size) -> Question? {
+  claim if succeeds {
+    match result {
+      some(question) => is_about_first(question, checker.unknown_words(text, from))
+      none => checker.unknown_words(text, from).is_empty()
+    }
+  }
+
+  claim if succeeds and result is some(Question { doubt, suggestions }) {
+    from <= doubt.start
+      and doubt.end() <= text.size
+      and text[doubt.start..doubt.end()] == doubt.word.bytes
+      and not doubt.word.bytes.has(' ')
+      and not checker.taught.has(doubt.word)
+      and every suggestion in suggestions { checker.unknown_words(suggestion, 0).is_empty() }
+  }
+
+  in_background(() => next_question(checker, text, from))
+}
+
 // Whether the review's next search is due to begin at `from`: at the start of the document, and
 // after that at the end of the word that was last asked about.
 spec fn is_due_at(from: Size) -> Bool {
@@ -106,9 +151,7 @@ fn review(
   claim before ask(_, question, _, known) {
     spec checker = Checker { dictionary, taught: known }
     any from: Size {
-      is_due_at(from)
-        and checker.unknown_words(prose.of(document), from).first()
-          == Word { start: question.doubt.start, text: question.doubt.word }
+      is_due_at(from) and is_about_first(question, checker.unknown_words(prose.of(document), from))
     }
   }
 
@@ -135,18 +178,20 @@ fn review(
     }
   }
 
+  // No question is about a word that was learned, in this review or before it.
+  claim before ask(_, question, _, _) {
+    not (old taught).has(question.doubt.word) and not was_taught(question.doubt.word)
+  }
+
+  claim if succeeds { has_learned_since(old taught, taught) }
+
   text = in_background(() => prose.of(document))
   var draft = Draft.new(document), from: Size = 0
   loop {
     invariant is_due_at(from) and draft.original == document and draft.position <= from
+    invariant has_learned_since(old taught, taught)
 
-    next = in_background(() => next_question(Checker { dictionary, taught }, text, from))
-    prove text == prose.of(document)
-    prove if next is none {
-      Checker { dictionary, taught }.unknown_words(text, from).is_empty()
-    }
-
-    question = next else break
+    question = await_question(Checker { dictionary, taught }, text, from) else break
     if ask(edit connection, question, edit draft, edit taught) is :stop { break }
     from = question.doubt.end()
   }
@@ -176,11 +221,14 @@ fn ask(
   claim before carry_out(_, answered, _, _) { answered == question and Connection.send returned _ }
   claim if succeeds { (result is :stop) == last read_answer returned :finish }
 
+  claim if succeeds { has_learned_since(old taught, taught) }
   claim draft.original == (old draft).original
   claim draft.position == (old draft).position or draft.position == question.doubt.end()
 
   connection.send(question.line())
   loop {
+    invariant identical(taught, old taught) and not carry_out returned _
+
     answer = read_answer(edit connection)
     return carry_out(answer, question, edit draft, edit taught) catch refusal {
       refuse(edit connection, refusal)
