@@ -170,6 +170,27 @@ test "a command at the wrong time is refused, and changes nothing" with scenario
   })
 }
 
+test "a replacement that isn't UTF-8 is refused, and changes nothing" with scenarios {
+  with_server(() => {
+    begin("ann")
+    expect review("ann", "the zzzz") == "UNKNOWN 4 zzzz\n"
+    expect send("ann", concat(["EXACT caf", [u8(0xe9)], "\n"]))
+      == "ERROR answer-expected answer for the word, or FINISH\n"
+    expect send("ann", "SKIP\n") == done("the zzzz")
+  })
+}
+
+test "a word that there's no room to learn is refused, and is questioned again" with scenarios {
+  with_server(() => {
+    begin("ann")
+    long = "z".repeat((256 << 10) - 3)
+    expect review("ann", "{long} qqqq qqqq") == "UNKNOWN 0 {long}\n"
+    expect send("ann", "LEARN\n") == "UNKNOWN {long.size + 1} qqqq\n"
+    expect send("ann", "LEARN\n") == "ERROR learned-full this session has no room for the word\n"
+    expect send("ann", "SKIP\n") == "UNKNOWN {long.size + 6} qqqq\n"
+  })
+}
+
 test "a wrong size ends the session" with scenarios {
   with_server(() => {
     begin("ann")

@@ -71,6 +71,15 @@ fn parse_line(name: Str, argument: Str?) -> Command {
 
 // Waits for a command, with its document if it has one. Its name may be in either case.
 pub fn read_command(edit connection: Connection) -> Command {
+  // A document is the bytes that came straight after its line, however they were split up.
+  claim if succeeds and result is :review(document) { last Connection.read_exact returned document }
+  claim before Connection.read_exact(_, size) {
+    Connection.read_line.calls.size == 1
+      and last Connection.read_line returned line
+      and line.cut(' ').1 is some(digits)
+      and digits.parse_digits(10) == size
+  }
+
   connection.mark_idle()  // A shutdown doesn't wait for a caller that is between commands.
   line = connection.read_line(max_line_size)
   (first, rest) = line.cut(' ')

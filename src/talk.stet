@@ -143,6 +143,7 @@ fn review(
 ) {
   // What's sent back is a draft of the document, which only the caller's answers have changed.
   claim before Draft.new(original) { original == document }
+  claim Draft.new.calls.size <= 1
   claim before carry_out(answer, _, _, _) { last read_answer returned answer }
   claim never uses Draft.replace except [carry_out]
   claim before protocol.send_document(_, corrected) { last Draft.finish returned corrected }
