@@ -24,18 +24,26 @@ fn forms(groups: [Group], entry: Entry) -> List<Text> {
   words
 }
 
+spec fn is_capitalized(word: Str, written: Str) -> Bool {
+  writing.capitalize(word) returns _ and writing.capitalize(word) == written
+}
+
 spec fn is_in_capitals(word: Str, written: Str) -> Bool {
-  unicode.upper(word) returns _ and unicode.upper(word) == written
+  writing.shout(word) returns _ and writing.shout(word) == written
 }
 
 pub type Dictionary {
   words: Set<Text> = Set(),
   in_capitals: Set<Text> = Set(),
-  never_suggested: Set<Text> = Set(),  // in capitals
+  oddly_capitalized: Set<Text> = Set(),  // like "Ilık", which doesn't lower to its word, "ılık"
+  never_suggested: Set<Text> = Set(),    // in capitals
   pub readonly lexicon: Lexicon = Lexicon.new(),
 }
   claim every shouted in @in_capitals {
     any word in @words { is_in_capitals(word, shouted) }
+  }
+  claim every written in @oddly_capitalized {
+    any word in @words { is_capitalized(word, written) }
   }
 
 fn Dictionary.add(edit self, word: Text, is_never_suggested: Bool) {
@@ -44,9 +52,13 @@ fn Dictionary.add(edit self, word: Text, is_never_suggested: Bool) {
   }
 
   if @words.add(word) { @lexicon.add(word) }
-  shouted = unicode.upper(word)
+  shouted = writing.shout(word)
   if is_never_suggested { @never_suggested.add(shouted) }
   @in_capitals.add(shouted)
+  capitalized = writing.capitalize(word)
+  if capitalized != word and unicode.lower(capitalized) != word {
+    @oddly_capitalized.add(capitalized)
+  }
 }
 
 pub fn build(groups: [Group], entries: [Entry]) -> Dictionary {
@@ -64,9 +76,7 @@ pub fn build(groups: [Group], entries: [Entry]) -> Dictionary {
 
 // A word may be written as it's listed, with a capital at its start, or all in capitals.
 spec fn may_write(word: Str, written: Str) -> Bool {
-  word == written
-    or is_in_capitals(word, written)
-    or (writing.capitalize(word) returns _ and writing.capitalize(word) == written)
+  word == written or is_in_capitals(word, written) or is_capitalized(word, written)
 }
 
 pub fn Dictionary.accepts(self, written: Str) -> Bool {
@@ -76,11 +86,11 @@ pub fn Dictionary.accepts(self, written: Str) -> Bool {
   }
 
   word = writing.normalize(written)
-  if @words.has(word) or @in_capitals.has(word) { return true }
+  if @words.has(word) or @in_capitals.has(word) or @oddly_capitalized.has(word) { return true }
   lowered = unicode.lower(word)
   @words.has(lowered) and writing.capitalize(lowered) == word
 }
 
 pub fn Dictionary.is_never_suggested(self, written: Str) -> Bool {
-  @never_suggested.has(unicode.upper(writing.normalize(written)))
+  @never_suggested.has(writing.shout(writing.normalize(written)))
 }

@@ -24,7 +24,8 @@ pub fn Learned.new() -> Learned {
 }
 
 // A word that was learned at the start of a sentence is the same word in the middle of one.
-pub fn key_of(word: Str) -> Text { unicode.upper(writing.normalize(word)) }
+// Lowering it first joins capitals that share a small letter, such as "İ" and "I".
+pub fn key_of(word: Str) -> Text { writing.shout(unicode.lower_simple(writing.normalize(word))) }
 
 pub fn Learned.has(self, word: Str) -> Bool { not @keys.is_empty() and @keys.has(key_of(word)) }
 

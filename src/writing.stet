@@ -6,23 +6,33 @@ const soft_hyphen = "\u{ad}"
 
 pub type Casing = as_listed | capitalized | all_capitals
 
-// A lone capital counts as `capitalized`, so that "X" is corrected to "Ox" and not to "OX".
-pub fn casing_of(word: Str) -> Casing {
-  letters = word.char_list()
-  if not (letters.first() is some(first) and unicode.is_upper(first)) { return :as_listed }
-  is_shouted =
-    letters.count(c => unicode.is_upper(c)) > 1 and not letters.any(c => unicode.is_lower(c))
-  if is_shouted { :all_capitals } else { :capitalized }
+// A few letters, such as "ǅ", have a capital of their own for the start of a word.
+fn is_capital(c: Char) -> Bool {
+  unicode.is_upper(c) or unicode.category(c) is :titlecase_letter
 }
 
-pub fn has_capital(text: Str) -> Bool { text.char_list().any(c => unicode.is_upper(c)) }
+fn has_case(c: Char) -> Bool { is_capital(c) or unicode.is_lower(c) }
 
-// A first word that has capitals of its own, such as "iPhone", is left as it is.
+// A lone capital counts as `capitalized`, so that "X" is corrected to "Ox" and not to "OX".
+pub fn casing_of(word: Str) -> Casing {
+  letters = word.char_list().filter(c => has_case(c))
+  if letters.is_empty() or not is_capital(letters[0]) { return :as_listed }
+  if letters.size > 1 and letters.all(c => is_capital(c)) { :all_capitals } else { :capitalized }
+}
+
+pub fn has_capital(text: Str) -> Bool { text.chars.any(c => is_capital(c)) }
+
+// The capital goes after any opening marks, as in "'Tis", but not after a digit. A first word that
+// has capitals of its own, such as "iPhone", is left as it is.
 pub fn capitalize(text: Str) -> Text {
   if has_capital(text.cut(' ').0) { return text }
-  var rest = text
-  first = rest.next_char() else return text
-  "{unicode.title_char(first)}{rest}"
+  var opening = "", rest = text
+  while rest.next_char() is some(c) {
+    if has_case(c) or c.is_digit() { return "{opening}{unicode.title_char(c)}{rest}" }
+    opening.push_char(c)
+  }
+
+  text
 }
 
 // Returns the form in which words are stored and compared: composed accents, straight apostrophes
@@ -31,6 +41,9 @@ pub fn normalize(word: Str) -> Text {
   if word.bytes.is_ascii() { return word }
   unicode.nfc(word.replace(curly_apostrophe, "'").replace(soft_hyphen, ""))
 }
+
+// Returns the form in which a word in capitals is compared. Some, like "ΐ", come apart in capitals.
+pub fn shout(word: Str) -> Text { normalize(unicode.upper(word)) }
 
 fn with_casing(text: Str, casing: Casing) -> Text {
   match casing {

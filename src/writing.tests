@@ -12,6 +12,20 @@ test "a correction follows the original's capitals" {
   expect imitate("", "Teh") == ""
 }
 
+test "typed text follows the original's capitals, unless it has its own" {
+  expect adapt_typed("the cat", "Teh") == "The cat"
+  expect adapt_typed("the cat", "TEH") == "THE CAT"
+  expect adapt_typed("the Cat", each("teh", "Teh", "TEH")) == "the Cat"
+}
+
+test "a capital comes after any opening marks, but not after a digit" {
+  expect adapt_typed("'tis", "Tiss") == "'Tis"
+  expect adapt_typed(" *“the”*", "Teh") == " *“The”*"
+  expect adapt_typed("ʻokina", "ʻOkinna") == "ʻOkina"
+  expect adapt_typed("3rd", "Thrid") == "3rd"
+  expect adapt_typed("...", "Teh") == "..."
+}
+
 test "a name keeps its own capitals, unless the original is all in capitals" {
   expect imitate("Paris", "pariss") == "Paris"
   expect imitate("iPhone", "Iphone") == "iPhone"
