@@ -32,6 +32,12 @@ spec fn is_in_capitals(word: Str, written: Str) -> Bool {
   writing.shout(word) returns _ and writing.shout(word) == written
 }
 
+spec fn is_plainly_capitalized(word: Str) -> Bool {
+  writing.capitalize(word) returns _
+    and unicode.lower(writing.capitalize(word)) returns _
+    and (writing.capitalize(word) == word or unicode.lower(writing.capitalize(word)) == word)
+}
+
 pub type Dictionary {
   words: Set<Text> = Set(),
   in_capitals: Set<Text> = Set(),
@@ -46,6 +52,15 @@ pub type Dictionary {
     any word in @words { is_capitalized(word, written) }
   }
 
+  // Each word can be found from its form in capitals, and from its capitalized form.
+  claim every word in @words {
+    writing.shout(word) returns _ and @in_capitals.has(writing.shout(word))
+  }
+  claim every word in @words {
+    is_plainly_capitalized(word)
+      or (writing.capitalize(word) returns _ and @oddly_capitalized.has(writing.capitalize(word)))
+  }
+
 fn Dictionary.add(edit self, word: Text, is_never_suggested: Bool) {
   claim every other: Text {
     @words.has(other) == (other == word or (old @words).has(other))
@@ -56,7 +71,7 @@ fn Dictionary.add(edit self, word: Text, is_never_suggested: Bool) {
   if is_never_suggested { @never_suggested.add(shouted) }
   @in_capitals.add(shouted)
   capitalized = writing.capitalize(word)
-  if capitalized != word and unicode.lower(capitalized) != word {
+  if unicode.lower(capitalized) != word and capitalized != word {
     @oddly_capitalized.add(capitalized)
   }
 }
@@ -81,9 +96,7 @@ spec fn may_write(word: Str, written: Str) -> Bool {
 
 pub fn Dictionary.accepts(self, written: Str) -> Bool {
   claim if @words.has(writing.normalize(written)) { result }
-  claim if result {
-    any word in @words { may_write(word, writing.normalize(written)) }
-  }
+  claim result == any word in @words { may_write(word, writing.normalize(written)) }
 
   word = writing.normalize(written)
   if @words.has(word) or @in_capitals.has(word) or @oddly_capitalized.has(word) { return true }

@@ -15,8 +15,22 @@ fn rank(found: Match, typed: Str) -> (Int, Bool, Int, Int, Text) {
   (found.edits, is_unlikely_name, found.odd_letters, -shared_start, found.word)
 }
 
+spec fn is_split_of(word: Str, phrase: Text) -> Bool {
+  any at in 1..word.size {
+    phrase.bytes == word.bytes[..at] + " ".bytes + word.bytes[at..]
+  }
+}
+
+// Whether the guess is the word's own letters with a space among them, or imitates its capitals.
+pub spec fn is_written_like(word: Str, guess: Text) -> Bool {
+  opaque
+  is_split_of(word, guess) or any listed: Text { writing.imitates(word, listed, guess) }
+}
+
 // Returns each way to put a space in `word`, as "alot" becomes "a lot".
 fn splits(word: Str) -> List<Text> {
+  claim every phrase in result { is_split_of(word, phrase) }
+
   var phrases = List<Text>()
   for at in 1..word.size {
     first = word.slice(0, at) else continue
@@ -29,11 +43,17 @@ fn splits(word: Str) -> List<Text> {
 
 // Returns guesses, likeliest first and capitalized like `word`. Nothing has checked them yet.
 fn guesses(checker: Checker, word: Str) -> List<Text> {
+  claim every guess in result { is_written_like(word, guess) }
+
   if word.size > lexicon.max_word_size { return [] }
   typed = writing.normalize(word)
   var matches = checker.dictionary.lexicon.near(typed) + checker.taught.lexicon.near(typed)
   matches.sort_by(found => rank(found, typed))
   cased = matches.map(found => writing.imitate(found.word, word))
+  prove every i, guess in cased { writing.imitates(word, matches[i].word, guess) }
+  prove every guess in cased { is_written_like(word, guess) } by {
+    unfold is_written_like(word, guess)
+  }
 
   // A missing space is one edit too.
   close_count = matches.count(found => found.edits <= 1)
@@ -44,6 +64,7 @@ pub fn corrections(checker: Checker, word: Str) -> List<Text> {
   // A review of any suggestion would find nothing to ask about.
   claim every suggestion in result { checker.next_doubt(suggestion, 0) is none }
   claim every suggestion in result { checker.unknown_words(suggestion, 0).is_empty() }
+  claim every suggestion in result { is_written_like(word, suggestion) }
   claim result.size <= max_suggestions
 
   var suggestions = List<Text>()

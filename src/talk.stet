@@ -96,6 +96,10 @@ fn next_question(checker: Checker, text: [u8], from: Size) -> Question? {
     every suggestion in question.suggestions { checker.next_doubt(suggestion, 0) is none }
   }
 
+  claim if result is some(Question { doubt, suggestions }) {
+    every suggestion in suggestions { suggest.is_written_like(doubt.word, suggestion) }
+  }
+
   claim if result is none { checker.unknown_words(text, from).is_empty() }
 
   doubt = try checker.next_doubt(text, from)
@@ -122,9 +126,14 @@ fn await_question(checker: Checker, text: [u8], from: Size) -> Question? {
       and not doubt.word.bytes.has(' ')
       and not checker.taught.has(doubt.word)
       and every suggestion in suggestions { checker.unknown_words(suggestion, 0).is_empty() }
+      and every suggestion in suggestions { suggest.is_written_like(doubt.word, suggestion) }
   }
 
-  in_background(() => next_question(checker, text, from))
+  found = in_background(() => next_question(checker, text, from))
+
+  // The search for a proof is slow without this step.
+  prove if found is none { checker.unknown_words(text, from).is_empty() }
+  found
 }
 
 // Whether the review's next search is due to begin at `from`: at the start of the document, and
@@ -159,6 +168,13 @@ fn review(
   claim before ask(_, question, _, known) {
     every suggestion in question.suggestions {
       Checker { dictionary, taught: known }.unknown_words(suggestion, 0).is_empty()
+    }
+  }
+
+  // They follow the word's capitalization.
+  claim before ask(_, question, _, _) {
+    every suggestion in question.suggestions {
+      suggest.is_written_like(question.doubt.word, suggestion)
     }
   }
 
