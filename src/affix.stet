@@ -24,7 +24,25 @@ fn LetterTest.passes(self, letter: Char) -> Bool {
   }
 }
 
+spec fn allows(test: LetterTest, letter: Char) -> Bool {
+  test is :anything
+    or (test is :one_of(listed) and any c in listed { c == letter })
+    or (test is :none_of(listed) and every c in listed { c != letter })
+}
+
+// Each test looks at one letter, counting inward from the end that the affix goes on.
+spec fn meets(condition: [LetterTest], side: Side, letters: [Char]) -> Bool {
+  condition.size <= letters.size and every depth in 0..condition.size {
+    match side {
+      :prefix => allows(condition[depth], letters[depth])
+      :suffix => allows(condition[condition.size - 1 - depth], letters[letters.size - 1 - depth])
+    }
+  }
+}
+
 fn Rule.fits(self, side: Side, base: Str) -> Bool {
+  claim result == meets(@condition, side, base.char_list())
+
   letters = base.char_list()
   if letters.size < @condition.size { return false }
   start = if side is :prefix { 0 } else { letters.size - @condition.size }
@@ -37,6 +55,10 @@ fn Rule.fits(self, side: Side, base: Str) -> Bool {
 
 // Returns none if the rule doesn't suit `base`, or would leave nothing of it.
 fn Rule.apply(self, side: Side, base: Str) -> Text? {
+  spec has_strip = if side is :prefix { base.starts_with(@strip) } else { base.ends_with(@strip) }
+  claim (result is not none)
+    == (has_strip and @strip.size < base.size and meets(@condition, side, base.char_list()))
+
   claim if result is some(word) {
     spec kept = base.size - @strip.size
     kept > 0 and match side {

@@ -50,20 +50,56 @@ fn Affixes.flag(self, text: Str) -> Flag {
   flag
 }
 
-fn parse_condition(text: Str) -> List<LetterTest> {
-  var tests = List<LetterTest>(), rest = text
-  while rest.next_char() is some(letter) {
-    if letter == '[' {
-      (inside, after) = rest.cut(']')
-      tests.push(match inside.strip_prefix("^") {
-        some(excluded) => :none_of(excluded.char_list())
-        none => :one_of(inside.char_list())
-      })
+// Whether `part` of a condition is one of the four ways to write this test: ".", "a", "[ab]",
+// "[^ab]".
+spec fn spells_test(part: [Char], test: LetterTest) -> Bool {
+  match test {
+    :anything => part == ['.']
+    :none_of(listed) => part == ['[', '^'] + listed + [']'] and not listed.has(']')
+    :one_of(listed) => (part == listed and listed is [letter] and letter is not ('.' | '['))
+      or (part == ['['] + listed + [']'] and not listed.has(']') and listed.first() != '^')
+  }
+}
 
-      rest = after else fail bad_line("a [ in the condition is never closed")
-    } else {
-      tests.push(if letter == '.' { :anything } else { :one_of([letter]) })
-    }
+// Whether the condition is these tests, written one after another with nothing left over.
+spec fn spells(condition: [Char], tests: [LetterTest]) -> Bool {
+  decreases tests.size
+
+  last = tests.last() else return condition.is_empty()
+  any at in 0..condition.size {
+    spells(condition[..at], tests[..tests.size - 1]) and spells_test(condition[at..], last)
+  }
+}
+
+// Returns the first test of the condition, and how many characters it takes.
+fn first_test(condition: [Char]) -> (LetterTest, Size) {
+  require not condition.is_empty()
+  claim if succeeds {
+    1 <= result.1 <= condition.size and spells_test(condition[..result.1], result.0)
+  }
+
+  claim fails == (condition[0] == '[' and not condition.has(']'))
+
+  if condition[0] == '.' { return (:anything, 1) }
+  if condition[0] != '[' { return (:one_of([condition[0]]), 1) }
+  end = condition.find(']') else fail bad_line("a [ in the condition is never closed")
+  if condition[1] == '^' { return (:none_of(copy condition[2..end]), end + 1) }
+  (:one_of(copy condition[1..end]), end + 1)
+}
+
+fn parse_condition(text: Str) -> List<LetterTest> {
+  claim if succeeds { spells(text.char_list(), result) }
+
+  condition = text.char_list()
+  var tests = List<LetterTest>(), at: Size = 0
+  while at < condition.size {
+    invariant at <= condition.size and spells(condition[..at], tests)
+
+    (test, size) = first_test(condition[at..])
+    tests.push(test)
+    prove condition[..at + size][..at] == condition[..at]
+    prove condition[..at + size][at..] == condition[at..][..size]
+    at += size
   }
 
   tests
@@ -86,6 +122,23 @@ fn Affixes.start_group(edit self, side: Side, fields: [Str]) {
 
 fn Affixes.add_rule(edit self, fields: [Str]) {
   require @rules_owed > 0 and not @groups.is_empty()
+
+  // A rule joins only the group that has its line's side and flag, and has its line's parts.
+  spec earlier = old @groups
+  spec group = earlier[earlier.size - 1]
+  claim if succeeds {
+    fields is [directive, flag, strip, add, ..]
+      and directive == if group.side is :prefix { "PFX" } else { "SFX" }
+      and (old self).flag(flag) == group.flag
+      and @groups.size == earlier.size
+      and @groups[..earlier.size - 1] == earlier[..earlier.size - 1]
+      and @groups[earlier.size - 1] is Group { side, flag: kept_flag, combines, rules }
+      and (side, kept_flag, combines) == (group.side, group.flag, group.combines)
+      and rules.last() is some(rule)
+      and rules == group.rules + [rule]
+      and (rule.strip, rule.add) == (parse_letters(strip), parse_letters(add))
+      and spells(writing.normalize(fields.get(4) else ".").char_list(), rule.condition)
+  }
 
   [directive, flag, strip, add, ..] = fields else fail bad_line("expected another affix rule")
   last = @groups.size - 1
