@@ -180,7 +180,9 @@ fn has_flag(stem: Stem, flag: Flag?) -> Bool { flag is some(wanted) and stem.fla
 // Cuts off the notes on grammar, which follow a tab or look like " po:noun".
 fn without_notes(line: Str) -> Text {
   parts = line.cut('\t').0.words().list()
-  parts[..parts.find_where(part => part.get(2) == ':') else parts.size].join(" ")
+  [stem, ..] = parts else return ""
+  more = parts[1..]
+  ([stem] + more[..more.find_where(part => part.get(2) == ':') else more.size]).join(" ")
 }
 
 // Returns none for a line that adds no word.

@@ -36,6 +36,10 @@ test "notes, comments, byte order marks and CR LF aren't part of a stem" {
   expect accepted("\u{feff}{english}", dic, "cats dog dogs bird ad hoc km") == "cats dog"
 }
 
+test "a one-letter stem with a colon for a flag isn't taken for a note" {
+  expect accepted("SFX : Y 1\nSFX : 0 s .", "1\nx/: po:noun", "x xs") == "x xs"
+}
+
 test "a flag may be two letters, a number or any one character" {
   expect accepted("FLAG long\nSFX ab Y 1\nSFX ab 0 s .", "2\nx/cdab\ny/cabd", "xs ys") == "xs"
   expect accepted("FLAG num\nSFX 12 Y 1\nSFX 12 0 s .", "2\nx/3,12\ny/1,2", "xs ys") == "xs"
