@@ -4,14 +4,21 @@ const backticks = ascii_set("`")
 const tildes = ascii_set("~")
 const margin = ascii_set(" \t>")
 const margin_or_bullet = ascii_set(" \t>-*+.)0123456789")
+const digits = ascii_set("0123456789")
+const hashes = ascii_set("#")
+const rule_marks = ascii_set(" \t\r\u{c}-=*_")
 
 // A line that begins with three or more backticks or tildes. `label` is the rest of that line.
-data Fence { marks: [u8], label: [u8] }
+data Fence { indent: [u8], marks: [u8], label: [u8] }
+
+fn quote_depth(indent: [u8]) -> Int { indent.count(b => b == '>') }
+
+fn width(indent: [u8]) -> Int { indent.size + 3 * indent.count(b => b == '\t') }
 
 fn fence_at(line: [u8], start: Size) -> Fence? {
   end = max(line.skip(start, backticks), line.skip(start, tildes))
   if end - start < 3 { return none }
-  Fence { marks: line[start..end], label: line[end..].trim() }
+  Fence { indent: line[..start], marks: line[start..end], label: line[end..].trim() }
 }
 
 fn opening_fence(line: [u8]) -> Fence? {
@@ -20,9 +27,32 @@ fn opening_fence(line: [u8]) -> Fence? {
   if is_inline_code { none } else { fence }
 }
 
+// A fence that's quoted or indented further is part of the code, as in a page about Markdown.
 fn Fence.is_closed_by(self, line: [u8]) -> Bool {
   closing = fence_at(line, line.skip(0, margin)) else return false
-  closing.label.is_empty() and closing.marks.starts_with(@marks)
+  closing.label.is_empty()
+    and closing.marks.starts_with(@marks)
+    and quote_depth(closing.indent) <= quote_depth(@indent)
+    and width(closing.indent) < width(@indent) + 4
+}
+
+// Whether a line, after its margin, is blank, a rule, a heading or a table's row.
+fn stands_alone(content: [u8]) -> Bool {
+  content.skip(0, rule_marks) == content.size
+    or content[0] == '|'
+    or (content[0] == '#' and content.get(content.skip(0, hashes)) == ' ')
+}
+
+fn starts_list_item(content: [u8]) -> Bool {
+  after_number = content.skip(0, digits)
+  content is ['-' | '*' | '+', ' ' | '\t', ..]
+    or (after_number > 0 and content[after_number..] is ['.' | ')', ' ' | '\t', ..])
+}
+
+// Two backslashes stand for one, and escape nothing more.
+fn ends_in_escape(text: [u8]) -> Bool {
+  last_other = text.find_last_where(b => b != '\\') else -1
+  (text.size - last_other) % 2 == 0
 }
 
 // Returns where the next run of backticks starts and ends.
@@ -42,7 +72,7 @@ fn blank_out_spans(edit paragraph: [u8]) {
 
   at = 0
   while next_run(paragraph, at) is some((first, end)) {
-    start = if paragraph[..first].ends_with("\\") { first + 1 } else { first }
+    start = if ends_in_escape(paragraph[..first]) { first + 1 } else { first }
     at = end
     if last_start_by_length.get(end - start) is some(last) and last > end {
       while next_run(paragraph, at) is some((closing_start, closing_end)) {
@@ -58,7 +88,8 @@ fn blank_out_spans(edit paragraph: [u8]) {
 // Returns a copy of the document with spaces in place of its code. A fence that is never closed
 // runs to the end.
 pub fn without_code(document: [u8]) -> List<u8> {
-  var prose = copy document, open: Fence? = none, paragraph_start: Size = 0, start: Size = 0
+  var prose = copy document, open: Fence? = none, start: Size = 0
+  var paragraph_start: Size = 0, paragraph_depth = 0, is_paragraph_over = true
   while start < document.size {
     end = start + document[start..].find_or_end('\n')
     line = document[start..end]
@@ -68,10 +99,16 @@ pub fn without_code(document: [u8]) -> List<u8> {
     } else {
       open = opening_fence(line)
       if open is not none { prose[start..end].fill(' ') }
-      if open is not none or line.trim().is_empty() {
+      content = line[line.skip(0, margin)..]
+      depth = quote_depth(line[..line.size - content.size])
+      is_alone = open is not none or stands_alone(content)
+      if is_paragraph_over or is_alone or starts_list_item(content) or depth > paragraph_depth {
         blank_out_spans(edit prose[paragraph_start..start])
         paragraph_start = start
+        paragraph_depth = quote_depth(line[..line.skip(0, margin_or_bullet)])
       }
+
+      is_paragraph_over = is_alone
     }
 
     start = end + 1

@@ -15,6 +15,20 @@ test "a backtick that is escaped, or isn't closed in its paragraph, marks nothin
   expect left_of("a `b\n~~~\nc\n~~~\nd` e") == "a `b d` e"
 }
 
+test "code may go on to the next line of a list item or a quote, but not to the next block" {
+  expect left_of("- a `b\n  c` d") == "- a d"
+  expect left_of("> a `b\n> c` d") == "> a d"
+  expect left_of("- > a `b\n  > c` d") == "- > a d"
+  expect left_of("a `b\n-c\n#d\n1.5` e") == "a e"
+  mark = each("-", "1)", ">", "#", "|", "===\n")
+  expect left_of("a `b\n{mark} c` d") == "a `b {mark.trim()} c` d"
+}
+
+test "a backslash that is itself escaped doesn't escape a backtick" {
+  expect left_of("a \\\\`b` c") == "a \\\\ c"
+  expect left_of("a \\\\\\`b` c") == "a \\\\\\`b` c"
+}
+
 test "a fenced block is left out, with its label" {
   expect left_of("a\n```rust\nb\n\nc\n```\nd") == "a d"
   expect left_of("a\r\n~~~\r\nb\r\n~~~~ \r\nd") == "a d"
@@ -25,4 +39,9 @@ test "a fenced block is left out, with its label" {
 test "only a bare fence of the same kind, and as long, closes a block" {
   expect left_of("````\na\n```\nb\n~~~~\nc\n```` x\nd\n````\ne") == "e"
   expect left_of("a\n```\nb\n\nc") == "a"
+}
+
+test "a fence that is quoted or indented further doesn't close a block" {
+  expect left_of("```\n{each("> ", "    ", "\t")}```\na\n   ```\nb") == "b"
+  expect left_of("\t```\na\n    ```\nb") == "b"
 }

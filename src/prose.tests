@@ -1,0 +1,151 @@
+// Puts documents together from pieces whose meaning is known, and checks that their prose has just
+// the words that it should. Each word inside code has an x in it, and no word of prose does.
+import ./words
+
+// What a reader sees at one end of a piece. A mark sets it off from whatever it touches.
+type Edge = word | mark | backtick
+
+table Piece       | text: Str     | left: Edge | right: Edge {
+  word            | "teh"         | :word      | :word
+  accented        | "Éte’s"       | :word      | :word
+  bold            | "**teh**"     | :mark      | :mark
+  quoted          | "“teh”"       | :mark      | :mark
+  bracketed       | "(teh)"       | :mark      | :mark
+  code            | "`xa xb`"     | :backtick  | :backtick
+  code_with_tick  | "``xa ` xb``" | :backtick  | :backtick
+  code_with_slash | "`xa\\`"      | :backtick  | :backtick
+  after_backslash | "\\\\`xa`"    | :mark      | :backtick
+}
+
+table Gap  | text: Str {
+  space    | " "
+  nothing  | ""
+  no_break | "\u{a0}"
+  stop     | ". "
+  dash     | "—"
+  bar      | "|"
+  comma    | ","
+  dashes   | "--"
+  dots     | "..."
+}
+
+// Whether a reader could tell where one piece ends and the next begins.
+fn Gap.separates(self, left: Edge, right: Edge) -> Bool {
+  self is not :nothing or left != right or left is :mark
+}
+
+// A line of pieces goes in one of these. `margin` starts each line of a fenced block inside it.
+table Block   | opening: Str | closing: Str | margin: Str {
+  paragraph   | "\n"         | "\n\n"       | ""
+  windows     | "\r\n"       | "\r\n\r\n"   | ""
+  bullet      | "- "         | "\n"         | "  "
+  nested      | "    * "     | "\n"         | "      "
+  numbered    | "10. "       | "\n"         | "    "
+  quote       | "> "         | "\n>\n"      | "> "
+  quoted_list | "> > + "     | "\n"         | "> >   "
+  heading     | "## "        | "\n"         | ""
+  row         | "|"          | "|\n"        | ""
+}
+
+// Something more at the end of a block.
+type Extra = nothing | unclosed_backtick | fence | fence_about_fences
+
+data Item { piece: Piece, gap: Gap }
+data Line { block: Block, first: Piece, rest: List<Item>, extra: Extra }
+
+// `expected` has the offset and the text of each word of prose.
+type Document { text: Text = "", expected: List<(Int, Text)> = [] }
+
+fn Document.add_piece(edit self, piece: Piece) {
+  for word in ["teh", "Éte’s"] {
+    if piece.text.find_bytes(word) is some(at) { @expected.push((@text.size + at, word)) }
+  }
+
+  @text.add(piece.text)
+}
+
+fn Document.add_fence(edit self, margin: Str, lines: [Str]) {
+  for line in lines { @text.add("\n{margin}{line}") }
+}
+
+fn Document.add_line(edit self, line: Line) {
+  @text.add(line.block.opening)
+  @add_piece(line.first)
+  var last = line.first
+  for item in line.rest {
+    @text.add(if item.gap.separates(last.right, item.piece.left) { item.gap.text } else { " " })
+    @add_piece(item.piece)
+    last = item.piece
+  }
+
+  margin = line.block.margin
+  match line.extra {
+    :nothing => {}
+    :unclosed_backtick => @text.add(" `")
+    :fence => @add_fence(margin, ["~~~xa", "xb `", "", "- xc", "~~~~"])
+    :fence_about_fences => @add_fence(margin, ["```", "> ```", "xa", "    ```", "xb", "```"])
+  }
+
+  // A row's closing bar would be a label, after a fence.
+  @text.add(
+    if line.block is :row and line.extra is :fence | :fence_about_fences {
+      "\n"
+    } else {
+      line.block.closing
+    }
+  )
+}
+
+fn document_of(lines: [Line]) -> Document {
+  var document = Document {}
+  for i, line in lines {
+    // In Markdown, a quote's line would carry on the paragraph of a deeper one above it.
+    if line.block is :quote and i > 0 and lines[i - 1].block is :quoted_list {
+      document.text.add(">\n")
+    }
+
+    document.add_line(line)
+  }
+
+  document
+}
+
+fn expect_its_words(lines: [Line]) {
+  document = document_of(lines)
+  text = of(document.text)
+  var found = List<(Int, Text)>(), from: Size = 0
+  while words.next_word(text, from) is some(word) {
+    found.push((word.start, word.text))
+    from = word.end()
+  }
+
+  expect (document.text, found) == (document.text, document.expected)
+}
+
+test "any two pieces may be next to each other, in any block" {
+  for block in Block.all {
+    for first in Piece.all {
+      for gap in Gap.all {
+        for piece in Piece.all {
+          expect_its_words([Line { block, first, rest: [Item { piece, gap }], extra: :nothing }])
+        }
+      }
+    }
+  }
+}
+
+test "nothing that one block has changes how the next is read" {
+  expect_its_words([
+    Line { block: each(Block.all), first: :word, rest: [], extra: each(Extra.all) },
+    Line {
+      block: each(Block.all),
+      first: :word,
+      rest: [Item { piece: :code, gap: :space }],
+      extra: :nothing,
+    },
+  ])
+}
+
+test "a generated document has just its words of prose" (lines: List<Line>) {
+  expect_its_words(lines)
+}
