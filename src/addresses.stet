@@ -1,34 +1,68 @@
 // Finds the addresses in a document: URLs, mail addresses, handles, hosts, and paths of files.
+import unicode
 import ./words
 
 const inner_marks = ascii_set("._-+%@/\\:~=&?#")
-const url_enders = "<>\"`“”«»—…".char_list()
+const url_enders = "<>\"`|“”«»—…。，、".char_list()
+
+// What may come between a word and a slash, as in "**yes**/no" and "C++/Java".
+const trailing_marks = "*_~\"')].?!%+#-’”»".char_list()
+
+// Prose runs up to an address, with no space, in "see--a.org", "so...a.org" and "see:http://a.org".
+// But a path may have dashes and dots of its own.
+fn is_break(text: [u8], at: Size, is_in_path: Bool) -> Bool {
+  rest = text[at..]
+  match rest[0] {
+    '-' => not is_in_path and rest.starts_with("--") and not text[..at].ends_with("xn")  // xn--a.de
+    '.' if rest.starts_with("...") => not is_in_path
+    '.' | ':' | '/' => rest[1..].starts_with("http://") or rest[1..].starts_with("https://")
+    else => false
+  }
+}
 
 // A piece is a run of what an address is made of: letters, digits and the marks among them.
-fn piece_end(text: [u8], start: Size) -> Size {
+fn piece_end(text: [u8], start: Size, is_in_path: Bool = false) -> Size {
   var at = start
   while at < text.size {
     (kind, size) = words.character_at(text, at)
-    if kind is :other and not inner_marks.has(text[at]) { break }
+    if kind is :other and (not inner_marks.has(text[at]) or is_break(text, at, is_in_path)) {
+      break
+    }
+
     at += size
   }
 
   at
 }
 
-// A URL may also have commas, brackets, en dashes and most other marks.
+// A URL may also have commas, en dashes, most other marks, and the brackets that it opens itself.
 fn url_end(text: [u8], start: Size) -> Size {
-  var at = start
+  var at = start, open_brackets = 0
   while at < text.size {
     if text.decode_char(at) is some((c, _)) and (c.is_space() or url_enders.has(c)) { break }
+    if text[at] is '(' | '[' { open_brackets += 1 }
+    if text[at] is ')' | ']' { open_brackets -= 1 }
+    if open_brackets < 0 { break }
     at += words.character_at(text, at).1
   }
 
   at
 }
 
+// Returns the end of a Markdown link's target, as in [label](docs/setup) or [label](<my notes>).
+fn target_end(text: [u8], start: Size) -> Size {
+  if text[start] != '<' { return url_end(text, start) }
+  size = text[start + 1..].find_where(b => b is '<' | '>' | '\n') else return start
+  if text[start + 1 + size] == '>' { start + size + 2 } else { start }
+}
+
 // In "the end.Next", a space is missing, and both words still need checking.
-fn starts_sentence(text: [u8]) -> Bool { text is ['A'..='Z', 'a'..='z', ..] }
+fn starts_sentence(text: [u8]) -> Bool {
+  (first, size) = text.decode_char(0) else return false
+  unicode.is_upper(first)
+    and text.decode_char(size) is some((second, _))
+    and unicode.is_lower(second)
+}
 
 fn is_address(piece: [u8]) -> Bool {
   for at, mark in piece {
@@ -40,7 +74,6 @@ fn is_address(piece: [u8]) -> Bool {
       '\\' => not ahead.is_empty()
       '.' => follows_word and not starts_sentence(piece[at + 1..])
       ':' => ahead.ends_with(":") or (follows_word and not starts_sentence(piece[at + 1..]))
-      '/' => not follows_word  // as in /usr, ~/bin and ../src, but not in and/or
       else => false
     }
 
@@ -50,20 +83,71 @@ fn is_address(piece: [u8]) -> Bool {
   false
 }
 
-// Puts spaces in place of each address.
-pub fn blank_out(edit text: [u8]) {
+fn is_url(piece: [u8]) -> Bool {
+  piece.contains("://")
+    or piece.starts_with_no_case_ascii("www.")
+    or (piece.cut('/') is (host, some(_)) and is_address(host))
+}
+
+// Returns where the character that ends at `end` starts.
+fn character_before(text: [u8], end: Size) -> Size {
+  var start = end - 1
+  while start > max(end - 4, 0) and text[start] is 0x80..=0xbf { start -= 1 }
+  start
+}
+
+// Whether a word, or something that was blanked out, comes before the slash at `slash`.
+fn follows_word(text: [u8], document: [u8], slash: Size) -> Bool {
+  var end = slash
+  while end > 0 and not text[..end].ends_with("--") and not text[..end].ends_with("...") {
+    if text[end - 1] != document[end - 1] { return true }
+    end = character_before(text, end)
+    if not (text.decode_char(end) is some((c, _)) and trailing_marks.has(c)) {
+      return words.character_at(text, end).0 is not :other
+    }
+  }
+
+  false
+}
+
+// As in /usr, ~/.profile, ../src and C:\Users, but not in and/or.
+fn is_path(text: [u8], document: [u8], start: Size, end: Size) -> Bool {
+  for at in start..end {
+    if text[at] == '/' {
+      name = if text.get(at + 1) is some('.' | '_') { at + 2 } else { at + 1 }
+      if words.starts_token(text[..end], name) and not follows_word(text, document, at) {
+        return true
+      }
+    }
+  }
+
+  text[start..end].has('\\') and is_address(text[start..end])
+}
+
+// Returns the end of the address that begins with the piece from `start` to `end`, if one does.
+fn address_end(text: [u8], document: [u8], start: Size, end: Size) -> Size? {
+  piece = text[start..end]
+  if is_url(piece) { return url_end(text, end) }
+
+  // A link's target may be given apart from it, as in "[label]: docs/setup".
+  if text[..start].ends_with("]: ") and piece.has('/') { return url_end(text, end) }
+  if is_path(text, document, start, end) { return piece_end(text, end, is_in_path: true) }
+  if is_address(piece) { end } else { none }
+}
+
+// Puts spaces in place of each address. `text` is the document, with its code blanked out already.
+pub fn blank_out(edit text: [u8], document: [u8]) {
   var start: Size = 0
   while start < text.size {
+    if text[..start].ends_with("](") { text[start..target_end(text, start)].fill(' ') }
     var end = piece_end(text, start)
     if end == start {
-      start += words.character_at(text, start).1
-      continue
+      end += words.character_at(text, start).1
+    } else if address_end(text, document, start, end) is some(found) {
+      end = found
+      text[start..end].fill(' ')
     }
 
-    is_link_target = text[..start].ends_with("](")  // as in Markdown's [label](docs/setup)
-    is_url = text[start..end].contains("://") or text[start..end].starts_with_no_case_ascii("www.")
-    if is_url { end = url_end(text, end) }
-    if is_url or is_link_target or is_address(text[start..end]) { text[start..end].fill(' ') }
     start = end
   }
 }

@@ -1,6 +1,6 @@
 fn left_of(document: Str) -> Text {
   var text = copy document.bytes
-  blank_out(edit text)
+  blank_out(edit text, document)
   text.utf8_lossy().words().list().join(" ")
 }
 
@@ -23,6 +23,11 @@ test "an address is left out" {
     "../srcs",
     "C:\\Usres\\Ann",
     "notse.txt",
+    "~/.bashcr",
+    "/_srcs",
+    "C:/Usres",
+    "git+https://exampel.org/a...b",
+    "exampel.com/a_(b),c",
   )
 
   expect left_of("see {address} now") == "see now"
@@ -33,11 +38,25 @@ test "an address is left out" {
 
 test "a link's label is prose, and its target isn't" {
   expect left_of("[the label](docs/setpu) now") == "[the label]( ) now"
-  expect left_of("[the label](http://a.b/c) now") == "[the label]( now"
+  expect left_of("[the label](http://a.b/c) now") == "[the label]( ) now"
+  expect left_of("[label]: docs/setpu\n[^1]: a note") == "[label]: [^1]: a note"
+  expect left_of("[label](<not\nclosed> now") == "[label](<not closed> now"
 }
 
 test "ordinary punctuation doesn't make an address" {
   text =
     each("the end.", "end.Next", "and/or", "wait...what", "...so", "note: this", "a @ b", "a--b")
   expect left_of(text) == text
+}
+
+test "nor does a slash after a word's closing marks, or a missing space in another script" {
+  text = each("**yes**/no", "“yes”/no", "C++/Java", "Mr./Mrs.", "pre-/post", "конец.Дальше")
+  expect left_of(text) == text
+}
+
+test "an address doesn't take the word next to it" {
+  expect left_of("|http://a.b|teh|") == "| |teh|"
+  expect left_of("(http://a.b)teh") == "( )teh"
+  expect left_of("teh:http://a.b") == "teh:"
+  expect left_of("teh--a.org--teh") == "teh- --teh"
 }

@@ -9,6 +9,6 @@ pub fn of(document: [u8]) -> List<u8> {
   claim every at, byte in result { byte == document[at] or byte == ' ' }
 
   var prose = code.without_code(document)
-  addresses.blank_out(edit prose)
+  addresses.blank_out(edit prose, document)
   prose
 }

@@ -1,37 +1,69 @@
 // Puts documents together from pieces whose meaning is known, and checks that their prose has just
-// the words that it should. Each word inside code has an x in it, and no word of prose does.
+// the words that it should. The only words of prose are "teh" and "Éte’s".
 import ./words
 
 // What a reader sees at one end of a piece. A mark sets it off from whatever it touches.
-type Edge = word | mark | backtick
+type Edge = word | mark | backtick | angle | name | path | scheme | url
 
-table Piece       | text: Str     | left: Edge | right: Edge {
-  word            | "teh"         | :word      | :word
-  accented        | "Éte’s"       | :word      | :word
-  bold            | "**teh**"     | :mark      | :mark
-  quoted          | "“teh”"       | :mark      | :mark
-  bracketed       | "(teh)"       | :mark      | :mark
-  code            | "`xa xb`"     | :backtick  | :backtick
-  code_with_tick  | "``xa ` xb``" | :backtick  | :backtick
-  code_with_slash | "`xa\\`"      | :backtick  | :backtick
-  after_backslash | "\\\\`xa`"    | :mark      | :backtick
+table Piece       | text: Str                                    | left: Edge | right: Edge {
+  word            | "teh"                                        | :word      | :word
+  accented        | "Éte’s"                                      | :word      | :word
+  bold            | "**teh**"                                    | :mark      | :mark
+  quoted          | "“teh”"                                      | :mark      | :mark
+  bracketed       | "(teh)"                                      | :mark      | :mark
+  code            | "`xa xb`"                                    | :backtick  | :backtick
+  code_with_tick  | "``xa ` xb``"                                | :backtick  | :backtick
+  code_with_slash | "`xa\\`"                                     | :backtick  | :backtick
+  after_backslash | "\\\\`xa`"                                   | :mark      | :backtick
+  url             | "https://xa.org/xb_(xc),xd--xe...xf?xg[]=xh" | :scheme    | :url
+  bare_url        | "xa.org/xb,xc"                               | :name      | :url
+  stressed_url    | "_www.xa.org/xb;xc_"                         | :name      | :url
+  url_in_brackets | "(http://xa.org/xb)"                         | :mark      | :mark
+  url_in_angles   | "<http://xa.org/xb>"                         | :mark      | :angle
+  link            | "[teh](http://xa.org)"                       | :mark      | :mark
+  local_link      | "[teh](xa/xb_(xc),xd)"                       | :mark      | :mark
+  spaced_link     | "[teh](<xa xb>)"                             | :mark      | :mark
+  host            | "xn--xa.org"                                 | :name      | :name
+  quoted_host     | "\"xa.org\""                                 | :mark      | :mark
+  mail            | "xa.xb+xc@xd.org"                            | :name      | :name
+  handle          | "@xa"                                        | :name      | :name
+  path            | "/xa/xb--xc"                                 | :path      | :path
+  quoted_path     | "'../xa'"                                    | :path      | :path
+  hidden_file     | "~/.xa"                                      | :path      | :path
+  windows_path    | "X:\\xa\\xb--xc"                             | :name      | :path
 }
 
-table Gap  | text: Str {
-  space    | " "
-  nothing  | ""
-  no_break | "\u{a0}"
-  stop     | ". "
-  dash     | "—"
-  bar      | "|"
-  comma    | ","
-  dashes   | "--"
-  dots     | "..."
+table Gap   | text: Str {
+  space     | " "
+  nothing   | ""
+  no_break  | "\u{a0}"
+  stop      | ". "
+  wide_stop | "。"
+  dash      | "—"
+  bar       | "|"
+  comma     | ","
+  dashes    | "--"
+  dots      | "..."
+  slash     | "/"
+  colon     | ":"
 }
 
 // Whether a reader could tell where one piece ends and the next begins.
-fn Gap.separates(self, left: Edge, right: Edge) -> Bool {
-  self is not :nothing or left != right or left is :mark
+fn Gap.separates(self, before: Edge, after: Edge) -> Bool {
+  is_set_off = after is :mark | :backtick
+  match self {
+    :space | :no_break | :stop | :wide_stop | :dash | :bar => true
+    :comma => before is not :url
+    :dashes | :dots => before is not (:url | :path)
+    :slash => before is :word | :mark | :backtick and (is_set_off or after is :word | :scheme)
+    :colon => before is not :url and (is_set_off or after is :scheme)
+    :nothing => match before {
+      :url => after is :backtick
+      :backtick => after is not (:backtick | :path)
+      :mark | :angle => after is not :path
+      else => is_set_off
+    }
+  }
 }
 
 // A line of pieces goes in one of these. `margin` starts each line of a fenced block inside it.
