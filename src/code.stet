@@ -9,16 +9,19 @@ const hashes = ascii_set("#")
 const rule_marks = ascii_set(" \t\r\u{c}-=*_")
 
 // A line that begins with three or more backticks or tildes. `label` is the rest of that line.
-data Fence { indent: [u8], marks: [u8], label: [u8] }
+data Fence { quote_depth: Int, column: Int, marks: [u8], label: [u8] }
 
 fn quote_depth(indent: [u8]) -> Int { indent.count(b => b == '>') }
-
-fn width(indent: [u8]) -> Int { indent.size + 3 * indent.count(b => b == '\t') }
 
 fn fence_at(line: [u8], start: Size) -> Fence? {
   end = max(line.skip(start, backticks), line.skip(start, tildes))
   if end - start < 3 { return none }
-  Fence { indent: line[..start], marks: line[start..end], label: line[end..].trim() }
+  Fence {
+    quote_depth: quote_depth(line[..start]),
+    column: start + 3 * line[..start].count(b => b == '\t'),
+    marks: line[start..end],
+    label: line[end..].trim(),
+  }
 }
 
 fn opening_fence(line: [u8]) -> Fence? {
@@ -32,8 +35,8 @@ fn Fence.is_closed_by(self, line: [u8]) -> Bool {
   closing = fence_at(line, line.skip(0, margin)) else return false
   closing.label.is_empty()
     and closing.marks.starts_with(@marks)
-    and quote_depth(closing.indent) <= quote_depth(@indent)
-    and width(closing.indent) < width(@indent) + 4
+    and closing.quote_depth <= @quote_depth
+    and closing.column < @column + 4
 }
 
 // Whether a line, after its margin, is blank, a rule, a heading or a table's row.

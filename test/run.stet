@@ -122,6 +122,7 @@ fn main() {
   // After the first, these are shapes that would take a careless scanner quadratic time.
   unclosed_runs = List.filled_by(2800, n => "cat{"`".repeat(n + 1)}").join(" ")
   long_run = "cat {"`".repeat(max_document_size - 10)}"
+  wide_fence = "{" ".repeat(2 << 20)}~~~\n{">~~~\n".repeat(400_000)}~~~\n"
   for filler in [
     "Cats, cat. ",
     "`1",
@@ -130,6 +131,15 @@ fn main() {
     "1.",
     "/",
     "~~~\n~~~\n",
+    "- `\n",
+    "](<",
+    "](",
+    "-",
+    "*",
+    "\\",
+    "/1--",
+    "1{"*".repeat(1 << 20)}/1 ",
+    wide_fence,
     long_run,
     unclosed_runs,
   ] {
