@@ -1,5 +1,7 @@
 // Puts documents together from pieces whose meaning is known, and checks that their prose has just
 // the words that it should. The only words of prose are "teh" and "Éte’s".
+import server/scenarios { write_bytes }
+import ./main
 import ./words
 
 // What a reader sees at one end of a piece. A mark sets it off from whatever it touches.
@@ -180,4 +182,25 @@ test "nothing that one block has changes how the next is read" {
 
 test "a generated document has just its words of prose" (lines: List<Line>) {
   expect_its_words(lines)
+}
+
+type FewLines = List<Line> where it.size <= 4
+
+// With an empty dictionary, every word of prose is questioned.
+test "a review asks about just those words, and changes only them" (lines: FewLines)
+    with scenarios {
+  document = document_of(lines)
+  answers = "REPLACE fixed\n".repeat(document.expected.size)
+  questions = document.expected.map(((at, word)) => "UNKNOWN {at} {word}\n").join("")
+  corrected = document.text.replace("teh", "fixed").replace("Éte’s", "Fixed")
+  scenarios.run(
+    main.main,
+    settings: ["--listen", "127.0.0.1:8090", "--dictionaries", "words"],
+    files: [("words/en.aff", "".bytes), ("words/en.dic", "0".bytes)],
+    scene: () => {
+      sent = "USE en\nREVIEW {document.text.size}\n{document.text}\n{answers}"
+      expect write_bytes("ann", sent, 1s).bytes().utf8_lossy()
+        == "READY spelling 1\nOK\n{questions}DONE {corrected.size}\n{corrected}\n"
+    },
+  )
 }
