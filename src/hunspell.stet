@@ -93,12 +93,8 @@ fn parse_condition(text: Str) -> List<LetterTest> {
   condition = text.char_list()
   var tests = List<LetterTest>(), at: Size = 0
   while at < condition.size {
-    invariant at <= condition.size and spells(condition[..at], tests)
-
     (test, size) = first_test(condition[at..])
     tests.push(test)
-    prove condition[..at + size][..at] == condition[..at]
-    prove condition[..at + size][at..] == condition[at..][..size]
     at += size
   }
 

@@ -57,6 +57,7 @@ fn serve_commands(edit connection: Connection, catalog: Catalog) {
 
   var chosen: read Dictionary? = none, taught = Learned.new()
   loop {
+    // Only a review changes the list, and only by LEARN.
     invariant every word: Text { taught.has(word) == was_taught(word) }
 
     match protocol.read_command(edit connection) {

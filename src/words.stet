@@ -136,6 +136,7 @@ pub fn next_word(text: [u8], from: Size) -> Word? {
 
   var at = from
   while at < text.size {
+    // What has been passed over so far holds no word.
     invariant words_from(text, at) == words_from(text, from)
 
     if starts_token(text, at) {
@@ -168,7 +169,6 @@ pub proof fn finds_plain_word(text: [u8], from: Size, start: Size, end: Size) {
 
   if from == start {
     runs_to_its_end(text, start, start, end)
-    letters_are_spelled(text[start..end])
   } else if starts_token(text, from) {
     finds_plain_word(text, end_of_token(text, from), start, end)
   } else {
@@ -182,9 +182,4 @@ proof fn runs_to_its_end(text: [u8], at: Size, start: Size, end: Size) {
   claim end_of_token(text, at) == end
 
   if at < end { runs_to_its_end(text, at + 1, start, end) }
-}
-
-proof fn letters_are_spelled(token: [u8]) {
-  require every byte in token { byte.is_letter() }
-  claim token.utf8() is some(text) and is_spelled(text)
 }

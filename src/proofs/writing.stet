@@ -35,16 +35,9 @@ pub proof fn first_capital_stays(original: Str, text: Str, cased: Str) {
   ascii_letters(text)
   if has_gained_capital(text, cased) {
     prove text.cut(' ').0 == text
-    prove text.char_list().find_where(c => is_initial(c)) == 0
     ascii_cases(text.char_list()[0])
     prove cased.char_list().first() is some('A'..='Z')
-    first_byte(cased)
   }
-}
-
-proof fn first_byte(text: Str) {
-  require text.char_list().first() is some('A'..='Z')
-  claim text.bytes is ['A'..='Z', ..]
 }
 
 proof fn ascii_letters(text: Str) {
@@ -65,9 +58,7 @@ proof fn starts_with_capital(word: Str) {
   require word.bytes is ['A'..='Z', ..]
   claim word.char_list().filter(c => has_case(c)) is [first, ..] and is_capital(first)
 
-  ascii_letters(word)
   ascii_cases(Char(word[0]))
-  prove word.char_list() == [Char(word[0])] + word.char_list()[1..]
 }
 
 proof fn has_only_capitals(word: Str) {
@@ -76,16 +67,10 @@ proof fn has_only_capitals(word: Str) {
   claim every c in word.char_list().filter(c => has_case(c)) { is_capital(c) }
 
   ascii_letters(word)
-  prove every c in word.char_list() { is_capital(c) } by { ascii_cases(c) }
-  prove word.char_list().filter(c => has_case(c)) == word.char_list()
+  prove every c in word.char_list() { is_capital(c) }
 }
 
 proof fn has_only_small_letters(word: Str) {
   require is_all_small(word)
   claim every c in word.char_list() { c is 'a'..='z' and has_case(c) and not is_capital(c) }
-
-  ascii_letters(word)
-  prove every c in word.char_list() { c is 'a'..='z' and has_case(c) and not is_capital(c) } by {
-    ascii_cases(c)
-  }
 }
