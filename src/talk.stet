@@ -158,6 +158,10 @@ fn review(
   claim never uses Draft.replace except [carry_out]
   claim before protocol.send_document(_, corrected) { last Draft.finish returned corrected }
 
+  // It's sent once, after the last question.
+  claim if succeeds { protocol.send_document.calls.size == 1 }
+  claim before ask(_, _, _, _) { protocol.send_document never called }
+
   // Each question is about the next unknown word of the prose, and none of its suggestions has one.
   claim before ask(_, question, _, known) {
     spec checker = Checker { dictionary, taught: known }
@@ -237,6 +241,7 @@ fn ask(
 
   // An answer is applied to the question that was sent, and only FINISH stops the review.
   claim before carry_out(_, answered, _, _) { answered == question and Connection.send returned _ }
+  claim if succeeds { carry_out returned _ }
   claim if succeeds { (result is :stop) == last read_answer returned :finish }
 
   claim if succeeds { has_learned_since(old taught, taught) }
@@ -257,6 +262,10 @@ fn ask(
 
 // A slip doesn't end the session here, since the caller would lose its corrections.
 fn read_answer(edit connection: Connection) -> Answer {
+  claim if succeeds {
+    last protocol.read_command returned :answer(answer) and answer == result
+  }
+
   loop {
     match protocol.read_command(edit connection) {
       :answer(answer) => return answer
@@ -285,6 +294,13 @@ fn carry_out(answer: Answer, question: Question, edit draft: Draft, edit taught:
 
   // LEARN teaches the word that was shown, and no other answer teaches anything.
   claim if succeeds and answer is :learn { taught.has(question.doubt.word) }
+  claim if succeeds and answer is :learn {
+    every word: Text {
+      taught.has(word)
+        == ((old taught).has(word) or learned.key_of(question.doubt.word) == learned.key_of(word))
+    }
+  }
+
   claim if fails or answer is not :learn { identical(taught, old taught) }
 
   doubt = question.doubt
