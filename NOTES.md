@@ -7,6 +7,9 @@ SPEC.md is a brief, so these were decided here.
   Hunspell `.aff` and `.dic` files. A caller picks one by name, and can't upload its own.
 - **What is marked code?** Markdown's backticks and fenced blocks. HTML's `<code>` and indented
   blocks are read as prose.
+- **Where does an address end, if no space follows it?** At the first mark that a reader wouldn't
+  take as part of it. In doubt it runs on, so `http://a.org,teh` and `teh-a.org` are passed over
+  whole. The other rules below list the marks.
 - **What is a session?** One connection. Its learned words outlast a document and a change of
   dictionary, and are forgotten when it closes.
 - **Is a word that was learned as `Zorblax` questioned as `zorblax`?** No. SPEC.md says "never
@@ -29,14 +32,24 @@ SPEC.md is a brief, so these were decided here.
 - A token with a digit, an inner underscore or a byte that isn't UTF-8 is passed over.
 - A word passes as it's listed, all in capitals, or with a first capital if it's listed with none.
   So `paris` and `IPhone` are questioned.
+- Capitals follow Unicode's rules for no particular language, so a dictionary's `iyi` doesn't pass
+  as Turkish `İyi`. A learned word passes with any of `i`, `ı`, `I` and `İ`.
 - Curly and straight apostrophes are the same, and so are composed and decomposed accents. Soft
   hyphens are ignored. A suggestion has a curly apostrophe if the word had one.
 - A correction with capitals of its own keeps them: `Iphone` becomes `iPhone`, and `paris` `Paris`.
+- A lone capital, or a mixture such as `TEh` or `tEH`, passes on only the case of its first letter.
+  A first capital goes after any opening marks, as in `'Tis`, but not after a digit.
 - Addresses are URLs, mail addresses, `@handles`, the targets of Markdown links, paths such as
-  `/usr`, `~/bin` and `C:\Users`, and anything with a dot or a colon between letters, such as
-  `example.com`. But `end.Next` is read as two words, since it looks like a missing space.
+  `/usr`, `~/bin` and `C:\Users`, and anything with a dot or a colon between letters or digits, such
+  as `example.com`. But `end.Next` is read as two words, since it looks like a missing space.
+- A URL, or a host with a path, ends at a space, a double quote, a backtick, a bracket that it didn't
+  open, or one of `< > | — … 。 ， 、`. Any other address ends at a mark that isn't one of
+  `. _ - + % @ / \ : ~ = & ? #` or an apostrophe, and unless it's a path, at `--` or `...` too.
+- A slash that follows a word or code doesn't start a path, even with closing marks between them. So
+  both words of `**yes**/no` are checked.
 - A fence that is never closed runs to the end of the document. A backtick that isn't closed in its
-  paragraph marks nothing.
+  paragraph marks nothing. Each list item, heading, table row and deeper quote starts a paragraph.
+- A fence that is quoted more deeply than the opening one, or indented four more columns, is code.
 - Suggestions are dictionary words and learned words within two edits (one, for a word of under four
   letters), and ways to split the word in two. A word of over 128 bytes gets none.
 - A learned word takes no affixes. Text that the caller types as a replacement isn't checked.

@@ -75,24 +75,42 @@ Every stem is spelled out with its affixes at the start, which takes about 80 MB
 At that size a question takes about a millisecond, and a 4 MiB document a fraction of a second.
 
 ## What's proved, and what isn't
-Proved, for every input:
-- A replacement changes just the bytes in its place, and a draft that nothing replaces is the
-  original. Only `PICK`, `REPLACE` and `EXACT` make one, at the offsets of the question that they
-  answer. That those offsets hold the word that was shown, and the framing on the wire, are tested.
-- A dictionary's words are exactly its stems (but those that need an affix), and what they make
-  with the prefixes and suffixes that their own flags allow. It accepts those, and otherwise only
-  their capitalized forms. Reading the files, matching a rule's condition, and the rules for
-  capitals, accents and apostrophes are only tested.
-- `LEARN` adds its word unless the quota is full, a session's list never loses one, and the search
-  for the next question never returns a word that's on that list or in the dictionary.
+Proved, for every input on which the server doesn't panic or run out of memory:
+- **Questions.** Each is about the first word of prose, after the last question's, that is neither
+  in the dictionary nor learned. A document comes back only at `FINISH`, or when no such word is
+  left. A run of the letters A to Z between spaces or punctuation always counts as a word. Which
+  other characters make words, and which parts of a document are prose, are only tested.
+- **Offsets.** The line that's sent shows that word and its offset, and the document, as it was
+  sent, has that word at that offset.
+- **Replacements.** One changes just the bytes of the word that was shown, and a draft that nothing
+  replaces is the original. `PICK`, `REPLACE` and `EXACT` make one unless they're refused, and
+  nothing else does. Reading a command's name and argument is only tested.
+- **Learning.** A session's learned words are exactly those that its own caller taught with `LEARN`,
+  and no question is about one of them. Which spellings count as the same word is only tested.
+- **Affixes.** A dictionary's words are exactly its stems (but those that need an affix), and what
+  they make with the prefixes and suffixes that their own flags allow. A rule applies exactly when
+  the stem meets its condition, has what it strips, and would keep a letter. A condition is read as
+  it's written, and a rule joins only the group with its line's flag. Splitting the files into
+  lines, fields and flags, and reading the stems and the groups' headings, are only tested.
+- **Known words.** A dictionary accepts its words as they're listed, capitalized and in capitals,
+  and nothing else. Treating accents and apostrophes alike is only tested.
+- **Capitalization.** Text that's typed without capitals, and each suggestion, is put in capitals
+  for a word in capitals, and gets a first capital for a word that has one, unless its first word has
+  capitals of its own. A suggestion that only adds a space keeps the word's own letters. What counts
+  as a capital is proved for A to Z, and tested for each other letter of Unicode that has two cases.
 
 Checked on every call: each suggestion is put through the review's own search for unknown words, and
-dropped if that finds one. It's proved that none skips this check.
+dropped if that finds one. It's proved that none skips this check, and that the search misses nothing.
 
-Only tested: that a review stops at every unknown word, what counts as a word, an address or code,
-which suggestions are offered and in what order, following the original's capitalization, that each
-session has its own list of learned words, and the limits. Generated sessions are compared with a
-plain model (src/model.tests), and test/run.stet runs the largest inputs through the built server.
+Only tested:
+- What counts as an address or as code. It's proved only that passing over them moves nothing.
+  src/prose.tests generates documents that have them next to each other, to words and to marks, in
+  lists, quotes, headings and tables.
+- That files give the right words from end to end. src/dictionary_files.tests writes generated
+  dictionaries in each style of flags, and compares them with a model that takes affixes off.
+- Which suggestions are offered and in what order, that a review uses the dictionary that was
+  chosen, and the limits. Generated sessions are compared with a plain model (src/model.tests), and
+  test/run.stet runs the largest inputs through the built server.
 
 ## The code
 src/talk.stet holds the conversation, and protocol.stet its wire format. hunspell, affix and
