@@ -45,3 +45,26 @@ test "a fence that is quoted or indented further doesn't close a block" {
   expect left_of("```\n{each("> ", "    ", "\t")}```\na\n   ```\nb") == "b"
   expect left_of("\t```\na\n    ```\nb") == "b"
 }
+
+test "a fence may follow a byte order mark" {
+  expect left_of("\u{feff}```\na\n\nb\n```\nc") == "\u{feff} c"
+}
+
+test "a line may end in CR alone" {
+  expect left_of("a\r~~~\rb\r~~~\rc") == "a c"
+  expect left_of("a `\r\rb `c`") == "a ` b"
+}
+
+test "tildes after anything but a quote's or a list's mark open no block" {
+  text = each("*~~~*", "-~~~-", "...~~~", "2024 ~~~ a", "1.~~~")
+  expect left_of("{text}\nb") == "{text} b"
+}
+
+test "a fenced block in a quote ends where the quote does" {
+  expect left_of("> ```\n> a\n\nb\n\n```\nc\n```\nd") == "b d"
+}
+
+test "a heading is a paragraph by itself, in a list item or with a tab" {
+  expect left_of("- # a `\n  b `c`") == "- # a ` b"
+  expect left_of("#\ta `\nb `c`") == "# a ` b"
+}
