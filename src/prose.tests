@@ -69,26 +69,43 @@ fn Gap.separates(self, before: Edge, after: Edge) -> Bool {
 }
 
 // A line of pieces goes in one of these. `margin` starts each line of a fenced block inside it.
-table Block   | opening: Str | closing: Str | margin: Str {
-  paragraph   | "\n"         | "\n\n"       | ""
-  windows     | "\r\n"       | "\r\n\r\n"   | ""
-  bullet      | "- "         | "\n"         | "  "
-  nested      | "    * "     | "\n"         | "      "
-  numbered    | "10. "       | "\n"         | "    "
-  quote       | "> "         | "\n>\n"      | "> "
-  quoted_list | "> > + "     | "\n"         | "> >   "
-  heading     | "## "        | "\n"         | ""
-  row         | "|"          | "|\n"        | ""
+table Block      | opening: Str     | closing: Str | margin: Str {
+  paragraph      | "\n"             | "\n\n"       | ""
+  windows        | "\r\n"           | "\r\n\r\n"   | ""
+  bullet         | "- "             | "\n"         | "  "
+  nested         | "    * "         | "\n"         | "      "
+  numbered       | "10. "           | "\n"         | "    "
+  quote          | "> "             | "\n>\n"      | "> "
+  quoted_list    | "> > + "         | "\n"         | "> >   "
+  heading        | "## "            | "\n"         | ""
+  tab_heading    | "#\t"            | "\n"         | ""
+  listed_heading | "1) # "          | "\n"         | "   "
+  row            | "|"              | "|\n"        | ""
+  indented       | "  "             | "\n\n"       | ""
+  after_fence    | "~~~\nxa\n~~~\n" | "\n\n"       | ""
+  ornamented     | "\n*~~~* "       | "\n\n"       | ""
+  dated          | "\n2024 ~~~ "    | "\n\n"       | ""
 }
 
 // Something more at the end of a block.
-type Extra = nothing | unclosed_backtick | fence | fence_about_fences
+type Extra = nothing | unclosed_backtick | fence | fence_about_fences | quoted_half_of_fence
+
+// The ways to save one document that mustn't change how it's read.
+table Ending | text: Str {
+  lf         | "\n"
+  crlf       | "\r\n"
+  cr         | "\r"
+}
+
+data Layout { ending: Ending = :lf, has_byte_order_mark: Bool = false }
 
 data Item { piece: Piece, gap: Gap }
 data Line { block: Block, first: Piece, rest: List<Item>, extra: Extra }
 
 // `expected` has the offset and the text of each word of prose.
-type Document { text: Text = "", expected: List<(Int, Text)> = [] }
+type Document { ending: Ending, text: Text, expected: List<(Int, Text)> = [] }
+
+fn Document.add(edit self, lines: Str) { @text.add(lines.replace("\n", @ending.text)) }
 
 fn Document.add_piece(edit self, piece: Piece) {
   for word in ["teh", "Éte’s"] {
@@ -99,11 +116,11 @@ fn Document.add_piece(edit self, piece: Piece) {
 }
 
 fn Document.add_fence(edit self, margin: Str, lines: [Str]) {
-  for line in lines { @text.add("\n{margin}{line}") }
+  for line in lines { @add("\n{margin}{line}") }
 }
 
 fn Document.add_line(edit self, line: Line) {
-  @text.add(line.block.opening)
+  @add(line.block.opening)
   @add_piece(line.first)
   var last = line.first
   for item in line.rest {
@@ -118,10 +135,11 @@ fn Document.add_line(edit self, line: Line) {
     :unclosed_backtick => @text.add(" `")
     :fence => @add_fence(margin, ["~~~xa", "xb `", "", "- xc", "~~~~"])
     :fence_about_fences => @add_fence(margin, ["```", "> ```", "xa", "    ```", "xb", "```"])
+    :quoted_half_of_fence => @add_fence(margin, ["> ```", "> xa", ""])
   }
 
   // A row's closing bar would be a label, after a fence.
-  @text.add(
+  @add(
     if line.block is :row and line.extra is :fence | :fence_about_fences {
       "\n"
     } else {
@@ -130,22 +148,28 @@ fn Document.add_line(edit self, line: Line) {
   )
 }
 
-fn document_of(lines: [Line]) -> Document {
-  var document = Document {}
-  for i, line in lines {
-    // In Markdown, a quote's line would carry on the paragraph of a deeper one above it.
-    if line.block is :quote and i > 0 and lines[i - 1].block is :quoted_list {
-      document.text.add(">\n")
-    }
+// Whether Markdown would read the block's line as more of the paragraph above it.
+fn Block.carries_on(self, above: Block) -> Bool {
+  match self {
+    :quote => above is :quoted_list
+    :indented => above is :bullet | :nested | :numbered | :quoted_list
+    else => false
+  }
+}
 
+fn document_of(lines: [Line], layout: Layout) -> Document {
+  start = if layout.has_byte_order_mark { "\u{feff}" } else { "" }
+  var document = Document { ending: layout.ending, text: start }
+  for i, line in lines {
+    if i > 0 and line.block.carries_on(lines[i - 1].block) { document.add(">\n") }
     document.add_line(line)
   }
 
   document
 }
 
-fn expect_its_words(lines: [Line]) {
-  document = document_of(lines)
+fn expect_its_words(lines: [Line], layout: Layout = Layout {}) {
+  document = document_of(lines, layout)
   text = of(document.text)
   var found = List<(Int, Text)>(), from: Size = 0
   while words.next_word(text, from) is some(word) {
@@ -169,7 +193,8 @@ test "any two pieces may be next to each other, in any block" {
 }
 
 test "nothing that one block has changes how the next is read" {
-  expect_its_words([
+  layout = Layout { ending: each(Ending.all), has_byte_order_mark: each(false, true) }
+  lines = [
     Line { block: each(Block.all), first: :word, rest: [], extra: each(Extra.all) },
     Line {
       block: each(Block.all),
@@ -177,19 +202,21 @@ test "nothing that one block has changes how the next is read" {
       rest: [Item { piece: :code, gap: :space }],
       extra: :nothing,
     },
-  ])
+  ]
+
+  expect_its_words(lines, layout)
 }
 
-test "a generated document has just its words of prose" (lines: List<Line>) {
-  expect_its_words(lines)
+test "a generated document has just its words of prose" (lines: List<Line>, layout: Layout) {
+  expect_its_words(lines, layout)
 }
 
 type FewLines = List<Line> where it.size <= 4
 
 // With an empty dictionary, every word of prose is questioned.
-test "a review asks about just those words, and changes only them" (lines: FewLines)
+test "a review asks about just those words, and changes only them" (lines: FewLines, layout: Layout)
     with scenarios {
-  document = document_of(lines)
+  document = document_of(lines, layout)
   answers = "REPLACE fixed\n".repeat(document.expected.size)
   questions = document.expected.map(((at, word)) => "UNKNOWN {at} {word}\n").join("")
   corrected = document.text.replace("teh", "fixed").replace("Éte’s", "Fixed")
