@@ -47,8 +47,10 @@ SPEC.md is a brief, so these were decided here.
   `. _ - + % @ / \ : ~ = & ? #` or an apostrophe, and unless it's a path, at `--` or `...` too.
 - A slash that follows a word or code doesn't start a path, even with closing marks between them. So
   both words of `**yes**/no` are checked.
-- A fence that is never closed runs to the end of the document. A backtick that isn't closed in its
-  paragraph marks nothing. Each list item, heading, table row and deeper quote starts a paragraph.
+- A document's lines may end in LF, CR LF or CR, and it may start with a byte order mark.
+- A fence that is never closed runs to the end of its quote, or else of the document.
+- A backtick that isn't closed in its paragraph marks nothing. Each list item, heading, table row
+  and deeper quote starts a paragraph.
 - A fence that is quoted more deeply than the opening one, or indented four more columns, is code.
 - Suggestions are dictionary words and learned words within two edits (one, for a word of under four
   letters), and ways to split the word in two. A word of over 128 bytes gets none.

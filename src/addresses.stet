@@ -52,7 +52,7 @@ fn url_end(text: [u8], start: Size) -> Size {
 // Returns the end of a Markdown link's target, as in [label](docs/setup) or [label](<my notes>).
 fn target_end(text: [u8], start: Size) -> Size {
   if text[start] != '<' { return url_end(text, start) }
-  size = text[start + 1..].find_where(b => b is '<' | '>' | '\n') else return start
+  size = text[start + 1..].find_where(b => b is '<' | '>' | '\r' | '\n') else return start
   if text[start + 1 + size] == '>' { start + size + 2 } else { start }
 }
 

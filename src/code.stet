@@ -3,15 +3,30 @@
 const backticks = ascii_set("`")
 const tildes = ascii_set("~")
 const margin = ascii_set(" \t>")
-const margin_or_bullet = ascii_set(" \t>-*+.)0123456789")
+const line_ends = ascii_set("\r\n")
 const digits = ascii_set("0123456789")
 const hashes = ascii_set("#")
-const rule_marks = ascii_set(" \t\r\u{c}-=*_")
+const rule_marks = ascii_set(" \t\u{c}-=*_")
+const byte_order_mark = "\u{feff}"
 
 // A line that begins with three or more backticks or tildes. `label` is the rest of that line.
 data Fence { quote_depth: Int, column: Int, marks: [u8], label: [u8] }
 
 fn quote_depth(indent: [u8]) -> Int { indent.count(b => b == '>') }
+
+// Returns the end of the bullet or number at `start`, if a list item begins there.
+fn list_mark_end(line: [u8], start: Size) -> Size? {
+  if line[start..] is ['-' | '*' | '+', ' ' | '\t', ..] { return start + 1 }
+  end = line.skip(start, digits)
+  if end > start and line[end..] is ['.' | ')', ' ' | '\t', ..] { end + 1 } else { none }
+}
+
+// Returns where the line's own text starts, after the marks of its quotes and list items.
+fn content_start(line: [u8]) -> Size {
+  var at = line.skip(0, margin)
+  while list_mark_end(line, at) is some(end) { at = line.skip(end, margin) }
+  at
+}
 
 fn fence_at(line: [u8], start: Size) -> Fence? {
   end = max(line.skip(start, backticks), line.skip(start, tildes))
@@ -25,7 +40,7 @@ fn fence_at(line: [u8], start: Size) -> Fence? {
 }
 
 fn opening_fence(line: [u8]) -> Fence? {
-  fence = try fence_at(line, line.skip(0, margin_or_bullet))
+  fence = try fence_at(line, content_start(line))
   is_inline_code = fence.marks[0] == '`' and fence.label.has('`')
   if is_inline_code { none } else { fence }
 }
@@ -35,21 +50,15 @@ fn Fence.is_closed_by(self, line: [u8]) -> Bool {
   closing = fence_at(line, line.skip(0, margin)) else return false
   closing.label.is_empty()
     and closing.marks.starts_with(@marks)
-    and closing.quote_depth <= @quote_depth
+    and closing.quote_depth == @quote_depth
     and closing.column < @column + 4
 }
 
-// Whether a line, after its margin, is blank, a rule, a heading or a table's row.
+// Whether a line, after its marks, is blank, a rule, a heading or a table's row.
 fn stands_alone(content: [u8]) -> Bool {
   content.skip(0, rule_marks) == content.size
     or content[0] == '|'
-    or (content[0] == '#' and content.get(content.skip(0, hashes)) == ' ')
-}
-
-fn starts_list_item(content: [u8]) -> Bool {
-  after_number = content.skip(0, digits)
-  content is ['-' | '*' | '+', ' ' | '\t', ..]
-    or (after_number > 0 and content[after_number..] is ['.' | ')', ' ' | '\t', ..])
+    or (content[0] == '#' and content.get(content.skip(0, hashes)) is none | some(' ' | '\t'))
 }
 
 // Two backslashes stand for one, and escape nothing more.
@@ -89,32 +98,35 @@ fn blank_out_spans(edit paragraph: [u8]) {
 }
 
 // Returns a copy of the document with spaces in place of its code. A fence that is never closed
-// runs to the end.
+// runs to the end of its quote, or else of the document.
 pub fn without_code(document: [u8]) -> List<u8> {
-  var prose = copy document, open: Fence? = none, start: Size = 0
+  var prose = copy document, open: Fence? = none
+  var start: Size = if document.starts_with(byte_order_mark) { byte_order_mark.size } else { 0 }
   var paragraph_start: Size = 0, paragraph_depth = 0, is_paragraph_over = true
   while start < document.size {
-    end = start + document[start..].find_or_end('\n')
+    end = start + (document[start..].find_in(line_ends) else document.size - start)
     line = document[start..end]
-    if open is some(fence) {
+    margin_end = line.skip(0, margin)
+    depth = quote_depth(line[..margin_end])
+    if open is some(fence) and depth >= fence.quote_depth {
       prose[start..end].fill(' ')
       if fence.is_closed_by(line) { open = none }
     } else {
       open = opening_fence(line)
       if open is not none { prose[start..end].fill(' ') }
-      content = line[line.skip(0, margin)..]
-      depth = quote_depth(line[..line.size - content.size])
-      is_alone = open is not none or stands_alone(content)
-      if is_paragraph_over or is_alone or starts_list_item(content) or depth > paragraph_depth {
+      marks_end = content_start(line)
+      is_alone = open is not none or stands_alone(line[marks_end..])
+      starts_list_item = marks_end > margin_end
+      if is_paragraph_over or is_alone or starts_list_item or depth > paragraph_depth {
         blank_out_spans(edit prose[paragraph_start..start])
         paragraph_start = start
-        paragraph_depth = quote_depth(line[..line.skip(0, margin_or_bullet)])
+        paragraph_depth = quote_depth(line[..marks_end])
       }
 
       is_paragraph_over = is_alone
     }
 
-    start = end + 1
+    start = end + if document[end..].starts_with("\r\n") { 2 } else { 1 }
   }
 
   blank_out_spans(edit prose[paragraph_start..])
