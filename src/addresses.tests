@@ -60,3 +60,17 @@ test "an address doesn't take the word next to it" {
   expect left_of("teh:http://a.b") == "teh:"
   expect left_of("teh--a.org--teh") == "teh- --teh"
 }
+
+test "a link's target may have blanks before it" {
+  expect left_of("[label]( docs/setpu ) now") == "[label]( ) now"
+  expect left_of("[label]:{each("   ", "\t", "\n  ")}docs/setpu\nnow") == "[label]: now"
+}
+
+test "a target that's given apart from its link may be an anchor, or be in angle brackets" {
+  expect left_of("[label]: {each("#setpu", "<my notse>")} \"title\"") == "[label]: \"title\""
+}
+
+test "a sentence after a label and a colon isn't a link's target" {
+  text = each("[^1]: either/or, he said", "[Ann]: yes/no is fine")
+  expect left_of(text) == text
+}
