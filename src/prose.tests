@@ -231,3 +231,42 @@ test "a review asks about just those words, and changes only them" (lines: FewLi
     },
   )
 }
+
+// Where a link leads, in each way that Markdown has to write it.
+table Target | text: Str {
+  url        | "https://xa.org/xb_(xc)"
+  relative   | "xa/xb_(xc),xd"
+  upward     | "../xa"
+  anchor     | "#xa-xb"
+  spaced     | "<xa xb>"
+}
+
+fn blanks(ending: Ending) -> List<Text> { ["", " ", "\t  ", " {ending.text}  "] }
+
+fn words_of(document: Str) -> (Text, Text) { (document, words.all_words(of(document))) }
+
+test "a link's label and title are prose, and its target never is" {
+  for ending in Ending.all {
+    for blank in blanks(ending) {
+      for target in Target.all {
+        for title in ["", " ", " \"teh\"", "  'teh'", "\t(teh)"] {
+          link = "{blank}{target.text}{title}"
+          expected = if title.is_blank() { "teh teh" } else { "teh teh teh" }
+          for document in ["[teh]({link}) teh", "[teh]:{link}{ending.text}teh"] {
+            expect words_of(document) == (document, expected)
+          }
+        }
+      }
+    }
+  }
+}
+
+test "a label and a colon change nothing in the sentence that follows them" {
+  for piece in Piece.all {
+    for gap in Gap.all {
+      sentence = "{piece.text}{gap.text}teh teh"
+      document = "[1]: {sentence}"
+      expect words_of(document) == (document, words_of(sentence).1)
+    }
+  }
+}
