@@ -45,6 +45,8 @@ SPEC.md is a brief, so these were decided here.
 - A URL, or a host with a path, ends at a space, a double quote, a backtick, a bracket that it didn't
   open, or one of `< > | — … 。 ， 、`. Any other address ends at a mark that isn't one of
   `. _ - + % @ / \ : ~ = & ? #` or an apostrophe, and unless it's a path, at `--` or `...` too.
+- In `[label]: target`, the target has a slash, or starts with `#` or `<`, and only a title follows
+  it on its line. Anything else there is prose, even a lone word.
 - A slash that follows a word or code doesn't start a path, even with closing marks between them. So
   both words of `**yes**/no` are checked.
 - A document's lines may end in LF, CR LF or CR, and it may start with a byte order mark.

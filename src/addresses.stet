@@ -4,6 +4,10 @@ import ./words
 
 const inner_marks = ascii_set("._-+%@/\\:~=&?#")
 const url_enders = "<>\"`|“”«»—…。，、".char_list()
+const blanks = ascii_set(" \t")
+
+// With the bracket among these, no stretch of text is scanned for more than one label.
+const target_enders = ascii_set(" \t\r\n]")
 
 // What may come between a word and a slash, as in "**yes**/no" and "C++/Java".
 const trailing_marks = "*_~\"')].?!%+#-’”»".char_list()
@@ -49,11 +53,44 @@ fn url_end(text: [u8], start: Size) -> Size {
   at
 }
 
-// Returns the end of a Markdown link's target, as in [label](docs/setup) or [label](<my notes>).
-fn target_end(text: [u8], start: Size) -> Size {
-  if text[start] != '<' { return url_end(text, start) }
-  size = text[start + 1..].find_where(b => b is '<' | '>' | '\r' | '\n') else return start
-  if text[start + 1 + size] == '>' { start + size + 2 } else { start }
+// Skips blanks, and at most one line ending among them.
+fn after_blanks(document: [u8], start: Size) -> Size {
+  var at = document.skip(start, blanks)
+  if document.get(at) == '\r' { at += 1 }
+  if document.get(at) == '\n' { at += 1 }
+  document.skip(at, blanks)
+}
+
+// Returns the end of a link's target that's in angle brackets, as in [label](<my notes>).
+fn angled_end(text: [u8], start: Size) -> Size? {
+  size = try text[start + 1..].find_where(b => b is '<' | '>' | '\r' | '\n')
+  if text[start + 1 + size] == '>' { start + size + 2 } else { none }
+}
+
+// In "[label]: docs/setup", only a title may follow the target on its line. A lone word isn't taken
+// for one, since "[Ann]: hello" is as likely to be prose.
+fn defined_target_end(text: [u8], document: [u8], start: Size) -> Size? {
+  end = if text[start] == '<' {
+    try angled_end(text, start)
+  } else {
+    start + (text[start..].find_in(target_enders) else text.size - start)
+  }
+
+  if text[start] is not ('<' | '#') and not text[start..end].has('/') { return none }
+  next = document.get(document.skip(end, blanks))
+  if next is none | some('\r' | '\n' | '"' | '\'' | '(') { end } else { none }
+}
+
+// Returns where a Markdown link's target starts and ends, if the link's label closes at `at`.
+fn link_target(text: [u8], document: [u8], at: Size) -> (Size, Size)? {
+  if text[at..] is not [']', '(' | ':', ..] { return none }
+  start = after_blanks(document, at + 2)
+  if start == text.size { return none }
+  if text[at + 1] == ':' {
+    return (start, try defined_target_end(text, document, start))
+  }
+
+  (start, if text[start] == '<' { try angled_end(text, start) } else { url_end(text, start) })
 }
 
 // In "the end.Next", a space is missing, and both words still need checking.
@@ -128,9 +165,6 @@ fn is_path(text: [u8], document: [u8], start: Size, end: Size) -> Bool {
 fn address_end(text: [u8], document: [u8], start: Size, end: Size) -> Size? {
   piece = text[start..end]
   if is_url(piece) { return url_end(text, end) }
-
-  // A link's target may be given apart from it, as in "[label]: docs/setup".
-  if text[..start].ends_with("]: ") and piece.has('/') { return url_end(text, end) }
   if is_path(text, document, start, end) { return piece_end(text, end, is_in_path: true) }
   if is_address(piece) { end } else { none }
 }
@@ -139,7 +173,7 @@ fn address_end(text: [u8], document: [u8], start: Size, end: Size) -> Size? {
 pub fn blank_out(edit text: [u8], document: [u8]) {
   var start: Size = 0
   while start < text.size {
-    if text[..start].ends_with("](") { text[start..target_end(text, start)].fill(' ') }
+    if link_target(text, document, start) is some((from, to)) { text[from..to].fill(' ') }
     var end = piece_end(text, start)
     if end == start {
       end += words.character_at(text, start).1

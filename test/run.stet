@@ -134,6 +134,9 @@ fn main() {
     "- `\n",
     "](<",
     "](",
+    "[]:",
+    "]:<",
+    "- ",
     "-",
     "*",
     "\\",
