@@ -74,3 +74,17 @@ test "a sentence after a label and a colon isn't a link's target" {
   text = each("[^1]: either/or, he said", "[Ann]: yes/no is fine")
   expect left_of(text) == text
 }
+
+test "a number, a time or a price doesn't make an address of the words that it's joined to" {
+  text = each("2.5-yaer-old", "10:30-ish", "$9.99/mnoth", "10 €/mnoth", "90°/secnod")
+  expect left_of(text) == text
+}
+
+test "an abbreviation doesn't take the word after its hyphen" {
+  expect left_of("U.S.-basde") == ".-basde"
+}
+
+test "a URL ends at any bracket that it didn't open" {
+  expect left_of("\{http://a.b}teh") == "\{ }teh"
+  expect left_of("（http://a.b）teh") == "（ ）teh"
+}
