@@ -1,5 +1,6 @@
 // Puts documents together from pieces whose meaning is known, and checks that their prose has just
 // the words that it should. The only words of prose are "teh" and "Éte’s".
+import unicode
 import server/scenarios { write_bytes }
 import ./main
 import ./words
@@ -13,6 +14,10 @@ table Piece       | text: Str                                    | left: Edge | 
   bold            | "**teh**"                                    | :mark      | :mark
   quoted          | "“teh”"                                      | :mark      | :mark
   bracketed       | "(teh)"                                      | :mark      | :mark
+  measured        | "2.5-teh"                                    | :word      | :word
+  timed           | "10:30-teh"                                  | :word      | :word
+  priced          | "$1,009.99/teh"                              | :mark      | :word
+  abbreviated     | "U.S.-teh"                                   | :name      | :word
   code            | "`xa xb`"                                    | :backtick  | :backtick
   code_with_tick  | "``xa ` xb``"                                | :backtick  | :backtick
   code_with_slash | "`xa\\`"                                     | :backtick  | :backtick
@@ -26,6 +31,10 @@ table Piece       | text: Str                                    | left: Edge | 
   local_link      | "[teh](xa/xb_(xc),xd)"                       | :mark      | :mark
   spaced_link     | "[teh](<xa xb>)"                             | :mark      | :mark
   host            | "xn--xa.org"                                 | :name      | :name
+  numbered_host   | "163.xa/xb"                                  | :name      | :url
+  ip_address      | "10.0.0.1:80/xa"                             | :name      | :url
+  doi             | "10.1000/xa"                                 | :name      | :url
+  versioned       | "xa3.11-xb"                                  | :name      | :name
   quoted_host     | "\"xa.org\""                                 | :mark      | :mark
   mail            | "xa.xb+xc@xd.org"                            | :name      | :name
   handle          | "@xa"                                        | :name      | :name
@@ -267,6 +276,30 @@ test "a label and a colon change nothing in the sentence that follows them" {
       sentence = "{piece.text}{gap.text}teh teh"
       document = "[1]: {sentence}"
       expect words_of(document) == (document, words_of(sentence).1)
+    }
+  }
+}
+
+fn all_in(category: unicode.Category) -> List<Char> {
+  List
+    .filled_by(0x20000, code => code)
+    .filter_map(code => Char.of(u32(code)))
+    .filter(c => unicode.category(c) == category)
+}
+
+test "a URL has the brackets that it opens, in any script, and no others" {
+  for opening in all_in(:open_punctuation) {
+    for closing in all_in(:close_punctuation) {
+      document = "{opening}http://xa.org/{opening}xb{closing}xc{closing}teh"
+      expect words_of(document) == (document, "teh")
+    }
+  }
+}
+
+test "a rate is prose, in any currency" {
+  for sign in all_in(:currency_symbol) + ['°'] {
+    for document in ["{sign}9.99/teh", "9,99{sign}/teh", "9.5 {sign}/teh"] {
+      expect words_of(document) == (document, "teh")
     }
   }
 }
