@@ -42,13 +42,15 @@ SPEC.md is a brief, so these were decided here.
 - Addresses are URLs, mail addresses, `@handles`, the targets of Markdown links, paths such as
   `/usr`, `~/bin` and `C:\Users`, and anything with a dot or a colon between letters or digits, such
   as `example.com`. But `end.Next` is read as two words, since it looks like a missing space.
+- A number with up to three decimals, or a time, makes no address, so `2.5-inch` is checked.
 - A URL, or a host with a path, ends at a space, a double quote, a backtick, a bracket that it didn't
   open, or one of `< > | — … 。 ， 、`. Any other address ends at a mark that isn't one of
-  `. _ - + % @ / \ : ~ = & ? #` or an apostrophe, and unless it's a path, at `--` or `...` too.
+  `. _ - + % @ / \ : ~ = & ? #` or an apostrophe, and unless it's a path, at `--`, `.-` or `...`
+  too.
 - In `[label]: target`, the target has a slash, or starts with `#` or `<`, and only a title follows
   it on its line. Anything else there is prose, even a lone word.
-- A slash that follows a word or code doesn't start a path, even with closing marks between them. So
-  both words of `**yes**/no` are checked.
+- A slash that follows a word, code, a currency sign or `°` doesn't start a path, even with closing
+  marks between them. So both words of `**yes**/no` are checked.
 - A document's lines may end in LF, CR LF or CR, and it may start with a byte order mark.
 - A fence that is never closed runs to the end of its quote, or else of the document.
 - A backtick that isn't closed in its paragraph marks nothing. Each list item, heading, table row

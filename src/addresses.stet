@@ -4,6 +4,7 @@ import ./words
 
 const inner_marks = ascii_set("._-+%@/\\:~=&?#")
 const url_enders = "<>\"`|“”«»—…。，、".char_list()
+const digits = ascii_set("0123456789")
 const blanks = ascii_set(" \t")
 
 // With the bracket among these, no stretch of text is scanned for more than one label.
@@ -13,12 +14,12 @@ const target_enders = ascii_set(" \t\r\n]")
 const trailing_marks = "*_~\"')].?!%+#-’”»".char_list()
 
 // Prose runs up to an address, with no space, in "see--a.org", "so...a.org" and "see:http://a.org".
-// But a path may have dashes and dots of its own.
+// It resumes in "U.S.-based". But a path may have dashes and dots of its own.
 fn is_break(text: [u8], at: Size, is_in_path: Bool) -> Bool {
   rest = text[at..]
   match rest[0] {
     '-' => not is_in_path and rest.starts_with("--") and not text[..at].ends_with("xn")  // xn--a.de
-    '.' if rest.starts_with("...") => not is_in_path
+    '.' if rest.starts_with("...") or rest.starts_with(".-") => not is_in_path
     '.' | ':' | '/' => rest[1..].starts_with("http://") or rest[1..].starts_with("https://")
     else => false
   }
@@ -43,10 +44,13 @@ fn piece_end(text: [u8], start: Size, is_in_path: Bool = false) -> Size {
 fn url_end(text: [u8], start: Size) -> Size {
   var at = start, open_brackets = 0
   while at < text.size {
-    if text.decode_char(at) is some((c, _)) and (c.is_space() or url_enders.has(c)) { break }
-    if text[at] is '(' | '[' { open_brackets += 1 }
-    if text[at] is ')' | ']' { open_brackets -= 1 }
-    if open_brackets < 0 { break }
+    if text.decode_char(at) is some((c, _)) {
+      category = unicode.category(c)
+      if category is :open_punctuation { open_brackets += 1 }
+      if category is :close_punctuation { open_brackets -= 1 }
+      if open_brackets < 0 or c.is_space() or url_enders.has(c) { break }
+    }
+
     at += words.character_at(text, at).1
   }
 
@@ -101,12 +105,22 @@ fn starts_sentence(text: [u8]) -> Bool {
     and unicode.is_lower(second)
 }
 
+// Whether the mark at `at` is that of a number or a time, as in "2.5-inch" and "10:30". It isn't in
+// "python3.11", in a DOI such as "10.1000/abc", or after the first dot of "10.0.0.1".
+fn is_in_number(piece: [u8], at: Size) -> Bool {
+  start = (piece[..at].find_last_where(b => not b.is_digit()) else -1) + 1
+  places = piece.skip(at + 1, digits) - (at + 1)
+  is_attached = piece[..start] is [.., 'a'..='z' | 'A'..='Z'] | [.., '0'..='9', '.' | ':']
+  start < at and 1 <= places <= 3 and not is_attached
+}
+
 fn is_address(piece: [u8]) -> Bool {
   for at, mark in piece {
     if not inner_marks.has(mark) or not words.starts_token(piece, at + 1) { continue }
     ahead = piece[..at]
     follows_word = ahead.last() is some(b) and not inner_marks.has(b)
     is_telling = match mark {
+      '.' | ':' if is_in_number(piece, at) => false
       '@' => true
       '\\' => not ahead.is_empty()
       '.' => follows_word and not starts_sentence(piece[at + 1..])
@@ -133,14 +147,17 @@ fn character_before(text: [u8], end: Size) -> Size {
   start
 }
 
-// Whether a word, or something that was blanked out, comes before the slash at `slash`.
+fn is_unit(c: Char) -> Bool { c == '°' or unicode.category(c) is :currency_symbol }
+
+// Whether a word, a unit as in "€/month", or something that was blanked out comes before the slash.
 fn follows_word(text: [u8], document: [u8], slash: Size) -> Bool {
   var end = slash
   while end > 0 and not text[..end].ends_with("--") and not text[..end].ends_with("...") {
     if text[end - 1] != document[end - 1] { return true }
     end = character_before(text, end)
-    if not (text.decode_char(end) is some((c, _)) and trailing_marks.has(c)) {
-      return words.character_at(text, end).0 is not :other
+    (c, _) = text.decode_char(end) else return true  // It may be a letter in another encoding.
+    if not trailing_marks.has(c) {
+      return is_unit(c) or words.character_at(text, end).0 is not :other
     }
   }
 
