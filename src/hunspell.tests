@@ -82,3 +82,15 @@ test "no lines make the reader panic" (rule: Text, stem: Text) {
   _ = problem("SFX S Y 1\nSFX S {rule}", "1\n{stem}/S")
   _ = problem("FLAG long\nPFX {rule}", "1\nx/{stem}")
 }
+
+// Unicode's composed form writes Hindi's U+095C as U+0921 and a dot.
+test "a letter in a condition isn't taken apart" {
+  dic = "2\n\u{92a}\u{921}/A\n\u{92a}\u{95c}/A"
+  words = "\u{92a}\u{921}\u{930} \u{92a}\u{95c}\u{930}"
+  expect accepted("SFX A Y 1\nSFX A 0 \u{930} [\u{95c}\u{95d}]", dic, words)
+    == "\u{92a}\u{95c}\u{930}"
+}
+
+test "a suffix may begin with an accent" {
+  expect accepted("SFX A Y 1\nSFX A 0 \u{301} e", "1\ncafe/A", "café Café CAFÉ") == "café Café CAFÉ"
+}
