@@ -81,6 +81,11 @@ pub fn build(groups: [Group], entries: [Entry]) -> Dictionary {
     result.words.has(word) == any entry in entries { makes(groups, entry, word) }
   }
 
+  // A document may use any of them, just as its stem and affixes spell it.
+  claim every word: Text {
+    if any entry in entries { makes(groups, entry, word) } { result.accepts(word) }
+  }
+
   var dictionary = Dictionary {}
   for entry in entries {
     for word in forms(groups, entry) { dictionary.add(word, entry.is_never_suggested) }

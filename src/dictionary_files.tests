@@ -1,5 +1,6 @@
 // Writes generated dictionaries out as Hunspell files, and compares what's read back with a plain
 // model. The model goes the other way from the server: it takes affixes off the word in question.
+import unicode
 import ./hunspell
 
 // With two letters, rules and stems often meet. One of them takes two bytes.
@@ -185,4 +186,46 @@ test "so does a stem that allows a prefix and a suffix" (
   ]
 
   expect_agreement(groups, [Stem { ..stem, flags: [:second, :first] }], layout)
+}
+
+// Every character that Unicode can also write as several.
+fn compound_letters() -> List<Text> {
+  List
+    .filled_by(0x20000, code => code)
+    .filter_map(code => Char.of(u32(code)))
+    .map(c => "{c}")
+    .filter(letter => unicode.nfd(letter).char_count() > 1)
+}
+
+// Returns the letters that break a rule, so that a failure shows them all. The rule gets each
+// letter, its first part and the rest.
+fn letters_that_break(rule: fn(Str, Str, Str) -> Bool fails hunspell.Invalid) -> Text {
+  compound_letters()
+    .filter(letter => {
+      parts = unicode.nfd(letter)
+      base = "{parts.char_list()[0]}"
+      not rule(letter, base, parts.trim_prefix(base))
+    })
+    .join(" ")
+}
+
+test "a condition tells any letter from the one that it's built on" {
+  (condition, takes_letter, takes_base) =
+    each(("?", true, false), ("[2?]", true, false), ("[^?2]", false, true), (".", true, true))
+  expect "" == letters_that_break((letter, base, _) => {
+    wanted = condition.replace("?", letter)
+    aff = "SFX S Y 1\nSFX S 0 s 1{wanted}\nPFX P Y 1\nPFX P 0 p {wanted}1"
+    parsed = hunspell.parse(aff, "2\n{letter}1{letter}/SP\n{base}1{base}/SP")
+    [(letter, takes_letter), (base, takes_base)].all(((end, is_taken)) => {
+      parsed.accepts("{end}1{end}s") == is_taken and parsed.accepts("p{end}1{end}") == is_taken
+    })
+  })
+}
+
+test "a stem and an affix may each have a part of any letter" {
+  expect "" == letters_that_break((letter, base, rest) => {
+    aff = "SFX S Y 1\nSFX S 0 {rest}s\nPFX P Y 1\nPFX P 0 p{base}"
+    parsed = hunspell.parse(aff, "2\nq{base}/S\n{rest}q/P")
+    parsed.accepts("q{letter}s") and parsed.accepts("p{letter}q")
+  })
 }
