@@ -36,6 +36,7 @@ SPEC.md is a brief, so these were decided here.
   as Turkish `İyi`. A learned word passes with any of `i`, `ı`, `I` and `İ`.
 - Curly and straight apostrophes are the same, and so are composed and decomposed accents. Soft
   hyphens are ignored. A suggestion has a curly apostrophe if the word had one.
+- An affix rule sees a letter with its accent as one letter, so a condition can't name just the accent.
 - A correction with capitals of its own keeps them: `Iphone` becomes `iPhone`, and `paris` `Paris`.
 - A lone capital, or a mixture such as `TEh` or `tEH`, passes on only the case of its first letter.
   A first capital goes after any opening marks, as in `'Tis`, but not after a digit.

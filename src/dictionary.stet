@@ -16,12 +16,19 @@ spec fn makes(groups: [Group], entry: Entry, word: Text) -> Bool {
   (word == entry.stem.text and not entry.needs_affix) or affix.is_affixed(groups, entry.stem, word)
 }
 
+// Words are normalized only once they're whole, since an affix's accent may join the stem's letter.
+spec fn lists(groups: [Group], entry: Entry, word: Text) -> Bool {
+  any form: Text {
+    makes(groups, entry, form) and writing.normalize(form) == word
+  }
+}
+
 fn forms(groups: [Group], entry: Entry) -> List<Text> {
-  claim every word: Text { result.has(word) == makes(groups, entry, word) }
+  claim every word: Text { result.has(word) == lists(groups, entry, word) }
 
   var words = affix.affixed_forms(groups, entry.stem)
   if not entry.needs_affix { words.push(entry.stem.text) }
-  words
+  words.map(word => writing.normalize(word))
 }
 
 spec fn is_capitalized(word: Str, written: Str) -> Bool {
@@ -76,9 +83,17 @@ fn Dictionary.add(edit self, word: Text, is_never_suggested: Bool) {
   }
 }
 
+fn Dictionary.add_entry(edit self, groups: [Group], entry: Entry) {
+  claim every word: Text {
+    @words.has(word) == ((old @words).has(word) or lists(groups, entry, word))
+  }
+
+  for word in forms(groups, entry) { @add(word, entry.is_never_suggested) }
+}
+
 pub fn build(groups: [Group], entries: [Entry]) -> Dictionary {
   claim every word: Text {
-    result.words.has(word) == any entry in entries { makes(groups, entry, word) }
+    result.words.has(word) == any entry in entries { lists(groups, entry, word) }
   }
 
   // A document may use any of them, just as its stem and affixes spell it.
@@ -87,8 +102,12 @@ pub fn build(groups: [Group], entries: [Entry]) -> Dictionary {
   }
 
   var dictionary = Dictionary {}
-  for entry in entries {
-    for word in forms(groups, entry) { dictionary.add(word, entry.is_never_suggested) }
+  for i, entry in entries {
+    invariant every word: Text {
+      dictionary.words.has(word) == any k in 0..i { lists(groups, entries[k], word) }
+    }
+
+    dictionary.add_entry(groups, entry)
   }
 
   dictionary

@@ -102,7 +102,7 @@ fn parse_condition(text: Str) -> List<LetterTest> {
 }
 
 fn parse_letters(field: Str) -> Text {
-  if field == "0" { "" } else { writing.normalize(field) }
+  if field == "0" { "" } else { writing.compose(field) }
 }
 
 fn directive_of(side: Side) -> Str {
@@ -133,7 +133,7 @@ fn Affixes.add_rule(edit self, fields: [Str]) {
       and rules.last() is some(rule)
       and rules == group.rules + [rule]
       and (rule.strip, rule.add) == (parse_letters(strip), parse_letters(add))
-      and spells(writing.normalize(fields.get(4) else ".").char_list(), rule.condition)
+      and spells(writing.compose(fields.get(4) else ".").char_list(), rule.condition)
   }
 
   [directive, flag, strip, add, ..] = fields else fail bad_line("expected another affix rule")
@@ -143,7 +143,7 @@ fn Affixes.add_rule(edit self, fields: [Str]) {
   }
 
   if add.has('/') { fail bad_line("an affix can't have flags of its own") }
-  condition = parse_condition(writing.normalize(fields.get(4) else "."))
+  condition = parse_condition(writing.compose(fields.get(4) else "."))
   @groups[last].rules.push(Rule { strip: parse_letters(strip), add: parse_letters(add), condition })
   @rules_owed -= 1
 }
@@ -190,7 +190,7 @@ fn Affixes.parse_entry(self, line: Str) -> Entry? {
   (text, flags) = entry.cut('/')
   if text.is_empty() { fail bad_line("expected a stem before the flags") }
   stem = Stem {
-    text: writing.normalize(text),
+    text: writing.compose(text),
     flags: if flags is some(listed) { @flags(listed.cut(' ').0) } else { [] },
   }
 

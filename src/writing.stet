@@ -61,6 +61,23 @@ pub fn normalize(word: Str) -> Text {
   unicode.nfc(word.replace(curly_apostrophe, "'").replace(soft_hyphen, ""))
 }
 
+// Returns the form in which affix rules see letters. It's the normal form, except that this leaves
+// whole the few letters that the normal form takes apart, such as Hindi's U+095C.
+pub fn compose(text: Str) -> Text {
+  if normalize(text) == text { return text }
+  var composed = "", run = ""
+  for c in text.chars {
+    if unicode.nfc("{c}").char_count() == 1 {
+      run.push_char(c)
+    } else {
+      composed.add("{normalize(run)}{c}")
+      run.clear()
+    }
+  }
+
+  composed + normalize(run)
+}
+
 // Returns the form in which a word in capitals is compared. Some, like "ΐ", come apart in capitals.
 pub fn shout(word: Str) -> Text { normalize(unicode.upper(word)) }
 
