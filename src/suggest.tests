@@ -48,3 +48,8 @@ test "a stem that is marked NOSUGGEST never is, in any form" {
 
 expect suggested("ba ca da fa ga ha ja ka la ma", "xa") == "ba, ca, da, fa, ga, ha, ja, ka"
 expect suggested("a".repeat(200), "a".repeat(201)) == ""
+
+test "a name after an apostrophe doesn't cost a sentence its first capital" {
+  expect suggested("l'Europe", "L'Eurpoe") == "L'Europe"
+  expect hunspell.parse("PFX L Y 1\nPFX L 0 l'", "1\nEurope/L").accepts("L'Europe")
+}
