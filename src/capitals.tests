@@ -80,3 +80,20 @@ test "a word that's learned in one case is known in the others" {
     })
   })
 }
+
+test "an elided word takes a first capital as it would alone, whatever it's joined to" {
+  joint = each("'", "’")
+  name = each("rome", "Rome", "ROME", "iPhone")
+  expect "" == letters_that_break(letter => {
+    word = cases_of(letter, "")
+    listed = writing.normalize("{word.lower}'{name}")
+    checker = Checker {
+      dictionary: dictionary.build([], [Entry { stem: Stem { text: listed } }]),
+      taught: Learned.new(),
+    }
+
+    right = "{word.capitalized}{joint}{name}"
+    checker.accepts(right)
+      and suggest.corrections(checker, "{right}x").map(s => unicode.nfc(s)) == [unicode.nfc(right)]
+  })
+}
