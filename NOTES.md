@@ -31,7 +31,8 @@ SPEC.md is a brief, so these were decided here.
   a dictionary entry such as `e-mail` or `ad hoc` is never matched or suggested.
 - A token with a digit, an inner underscore or a byte that isn't UTF-8 is passed over.
 - A word passes as it's listed, all in capitals, or with a first capital if it's listed with none.
-  So `paris` and `IPhone` are questioned.
+  So `paris` and `IPhone` are questioned. A capital after an apostrophe doesn't count, so `l'Europe`
+  passes as `L'Europe`, and is suggested that way for a word with a first capital.
 - Capitals follow Unicode's rules for no particular language, so a dictionary's `iyi` doesn't pass
   as Turkish `İyi`. A learned word passes with any of `i`, `ı`, `I` and `İ`.
 - Curly and straight apostrophes are the same, and so are composed and decomposed accents. Soft

@@ -30,18 +30,19 @@ spec fn is_initial(c: Char) -> Bool { has_case(c) or c.is_digit() }
 spec fn has_gained_capital(text: Str, cased: Str) -> Bool {
   letters = text.char_list()
   match letters.find_where(c => is_initial(c)) {
-    some(at) if not has_capital(text.cut(' ').0) =>
+    some(at) if not has_capital(text.cut(' ').0.cut('\'').0) =>
       cased.char_list() == letters.with_item_at(at, unicode.title_char(letters[at]))
     else => cased == text
   }
 }
 
 // The capital goes after any opening marks, as in "'Tis", but not after a digit. A first word that
-// has capitals of its own, such as "iPhone", is left as it is.
+// has capitals of its own, such as "iPhone", is left as it is. An apostrophe ends that word, so
+// "l'Europe" becomes "L'Europe".
 pub fn capitalize(text: Str) -> Text {
   claim has_gained_capital(text, result)
 
-  if has_capital(text.cut(' ').0) { return text }
+  if has_capital(text.cut(' ').0.cut('\'').0) { return text }
   var opening = "", rest = text
   while rest.next_char() is some(c) {
     invariant text.char_list() == opening.char_list() + rest.char_list()

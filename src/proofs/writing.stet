@@ -35,6 +35,7 @@ pub proof fn first_capital_stays(original: Str, text: Str, cased: Str) {
   ascii_letters(text)
   if has_gained_capital(text, cased) {
     prove text.cut(' ').0 == text
+    prove text.cut('\'').0 == text
     ascii_cases(text.char_list()[0])
     prove cased.char_list().first() is some('A'..='Z')
   }
