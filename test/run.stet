@@ -70,6 +70,15 @@ fn largest_word(edit caller: Connection, word: Str) {
   expect_document(edit caller, word)
 }
 
+// A session that has learned a word also looks each unknown word up among its own.
+fn largest_word_after_learning(edit caller: Connection, word: Str) {
+  send_document(edit caller, "cc")
+  expect_line(edit caller, "UNKNOWN 0 cc")
+  caller.send("LEARN\n")
+  expect_document(edit caller, "cc")
+  largest_word(edit caller, word)
+}
+
 // Each replacement adds 4,000 bytes, so the 2,097th would take the document past 8 MiB.
 fn largest_correction(edit caller: Connection) {
   long = "x".repeat(4001)
@@ -157,6 +166,8 @@ fn main() {
     with_session(port, "one word of 4 MiB", caller => largest_word(edit caller, word))
   }
 
+  word = "C" + "\u{344}".repeat(max_document_size / 2 - 1)
+  with_session(port, "4 MiB of accents", caller => largest_word_after_learning(edit caller, word))
   with_session(port, "the largest correction", caller => largest_correction(edit caller))
   with_session(port, "the most learned", caller => most_learned(edit caller))
   _ = tasks.map_index(50, n => with_session(port, "", caller => short_review(edit caller, n)))
