@@ -6,6 +6,7 @@ import net
 import random
 import settings
 import tasks
+import unicode
 import server/listener { Connection }
 
 const max_document_size = 4 << 20
@@ -77,6 +78,18 @@ fn largest_word_after_learning(edit caller: Connection, word: Str) {
   caller.send("LEARN\n")
   expect_document(edit caller, "cc")
   largest_word(edit caller, word)
+}
+
+fn is_accent(c: Char) -> Bool { unicode.category(c) is :nonspacing_mark | :spacing_mark }
+
+// Returns the letter or accent of Unicode that has the most of `measure` for each of its bytes.
+fn most_swollen(measure: fn(Str) -> Int) -> Text {
+  parts = List
+    .filled_by(0x20000, code => code)
+    .filter_map(code => Char.of(u32(code)))
+    .filter(c => unicode.is_letter(c) or is_accent(c))
+    .map(c => "{c}")
+  parts.max_by(part => F64(measure(part)) / F64(part.size)) else panic("there are letters")
 }
 
 // Each replacement adds 4,000 bytes, so the 2,097th would take the document past 8 MiB.
@@ -166,8 +179,24 @@ fn main() {
     with_session(port, "one word of 4 MiB", caller => largest_word(edit caller, word))
   }
 
-  word = "C" + "\u{344}".repeat(max_document_size / 2 - 1)
-  with_session(port, "4 MiB of accents", caller => largest_word_after_learning(edit caller, word))
+  for part in [
+    most_swollen(text => unicode.nfc(text).size),
+    most_swollen(text => unicode.nfd(text).char_count()),
+    most_swollen(text => unicode.upper(text).size),
+    most_swollen(text => if text.chars.all(c => is_accent(c)) {
+      unicode.nfd(text).char_count()
+    } else {
+      0
+    }),
+  ] {
+    word = "C" + part.repeat((max_document_size - 1) / part.size)
+    with_session(
+      port,
+      "a word that grows",
+      caller => largest_word_after_learning(edit caller, word),
+    )
+  }
+
   with_session(port, "the largest correction", caller => largest_correction(edit caller))
   with_session(port, "the most learned", caller => most_learned(edit caller))
   _ = tasks.map_index(50, n => with_session(port, "", caller => short_review(edit caller, n)))
