@@ -21,7 +21,8 @@ pub const options: listener.Options = listener.Options {
   shutdown_timeout: 4s,
   files_per_connection: 0,
   memory_per_connection: 32 << 20,
-  limits: tasks.Limits { cpu: :per_slice(10s), memory: 128 << 20 },
+  // Normalizing a word of 4 MiB that's all accents takes about 140 MB.
+  limits: tasks.Limits { cpu: :per_slice(10s), memory: 256 << 20 },
 }
 
 pub fn handle_connection(edit connection: Connection, catalog: Catalog) {
