@@ -106,6 +106,7 @@ pub fn Question.line(self) -> Text {
 }
 
 pub fn send_document(edit connection: Connection, document: [u8]) {
+  claim if succeeds { Connection.send.calls.size == 1 }
   claim before Connection.send(_, bytes) {
     bytes == "DONE ".bytes + signed_decimal(document.size) + "\n".bytes + document + "\n".bytes
   }

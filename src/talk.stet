@@ -276,6 +276,11 @@ fn read_answer(edit connection: Connection) -> Answer {
   }
 }
 
+// Whether the replacement would take the document past the 8 MiB that README.md allows.
+spec fn is_too_much(draft: Draft, doubt: Doubt, replacement: Str) -> Bool {
+  draft.text().size - doubt.word.size + replacement.size > 8 << 20
+}
+
 fn carry_out(answer: Answer, question: Question, edit draft: Draft, edit taught: Learned) -> Next {
   // Only an answer that asks for it changes the document, and then just in the word's place.
   claim if fails or answer is :skip | :learn | :finish { draft.text() == (old draft).text() }
@@ -292,6 +297,19 @@ fn carry_out(answer: Answer, question: Question, edit draft: Draft, edit taught:
 
   // An answer that asks for a change gets one, unless it's refused.
   claim if succeeds and answer is :pick(_) | :replace(_) | :exact(_) { Draft.replace returned _ }
+
+  // It's refused only for a suggestion that isn't there, or for want of room.
+  claim if fails {
+    match answer {
+      :pick(number) => not 1 <= number <= question.suggestions.size
+        or is_too_much(draft, question.doubt, question.suggestions[number - 1])
+      :replace(text) =>
+        is_too_much(draft, question.doubt, writing.adapt_typed(text, question.doubt.word))
+      :exact(text) => is_too_much(draft, question.doubt, text)
+      :learn => taught.total_size + question.doubt.word.size > 256 << 10
+      :skip | :finish => false
+    }
+  }
 
   // LEARN teaches the word that was shown, and no other answer teaches anything.
   claim if succeeds and answer is :learn { taught.has(question.doubt.word) }
