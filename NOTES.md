@@ -6,10 +6,23 @@ SPEC.md is a brief, so these were decided here.
 - **Who supplies the dictionaries, and in what form?** Whoever runs the server, as a folder of
   Hunspell `.aff` and `.dic` files. A caller picks one by name, and can't upload its own.
 - **What is marked code?** Markdown's backticks and fenced blocks. HTML's `<code>` and indented
-  blocks are read as prose.
+  blocks are read as prose, and so are HTML's tags and entities. They could be passed over, at the
+  risk of missing indented prose.
+- **Should a fence that is never closed hide what follows?** It does, with no warning, to the end of
+  its quote or else of the document. That includes a fence in a list item, which Markdown ends with
+  the item, and a heading that's underlined with `~~~~`. The alternative is to read it as prose.
 - **Where does an address end, if no space follows it?** At the first mark that a reader wouldn't
   take as part of it. In doubt it runs on, so `http://a.org,teh` and `teh-a.org` are passed over
-  whole. The other rules below list the marks.
+  whole, as is `teh.I`. The other rules below list the marks. Stopping sooner would question parts
+  of real addresses.
+- **Is something that only might be an address questioned?** Yes: `src/main`, `.bashrc`, the `my` of
+  `my--site.com`, `Example.Com`, the label of `[text][label]`, and what follows a comma in a
+  `mailto:` link. Passing over them would also pass over prose such as `and/or`.
+- **Should capitals follow the dictionary's language?** They follow Unicode's general rules, so
+  Turkish `İyi`, German `STRAẞE`, and Greek capitals without their accents are questioned. The
+  alternative is to read a dictionary's `LANG` and keep rules for each language.
+- **Will your dictionaries load?** No published one has been tried. README.md says which parts of
+  the format are refused, and many dictionaries for heavily inflected languages use them.
 - **What is a session?** One connection. Its learned words outlast a document and a change of
   dictionary, and are forgotten when it closes.
 - **Is a word that was learned as `Zorblax` questioned as `zorblax`?** No. SPEC.md says "never
@@ -33,11 +46,10 @@ SPEC.md is a brief, so these were decided here.
 - A word passes as it's listed, all in capitals, or with a first capital if it's listed with none.
   So `paris` and `IPhone` are questioned. A capital after an apostrophe doesn't count, so `l'Europe`
   passes as `L'Europe`, and is suggested that way for a word with a first capital.
-- Capitals follow Unicode's rules for no particular language, so a dictionary's `iyi` doesn't pass
-  as Turkish `İyi`. A learned word passes with any of `i`, `ı`, `I` and `İ`.
+- A learned word passes with any of `i`, `ı`, `I` and `İ`.
 - Curly and straight apostrophes are the same, and so are composed and decomposed accents. Soft
   hyphens are ignored. A suggestion has a curly apostrophe if the word had one.
-- An affix rule sees a letter with its accent as one letter, so a condition can't name just the accent.
+- An affix rule sees `é` as one letter, so a condition can't name just its accent.
 - A correction with capitals of its own keeps them: `Iphone` becomes `iPhone`, and `paris` `Paris`.
 - A lone capital, or a mixture such as `TEh` or `tEH`, passes on only the case of its first letter.
   A first capital goes after any opening marks, as in `'Tis`, but not after a digit.
@@ -54,12 +66,16 @@ SPEC.md is a brief, so these were decided here.
 - A slash that follows a word, code, a currency sign or `°` doesn't start a path, even with closing
   marks between them. So both words of `**yes**/no` are checked.
 - A document's lines may end in LF, CR LF or CR, and it may start with a byte order mark.
-- A fence that is never closed runs to the end of its quote, or else of the document.
+- A fence that opens in a quote ends at the first line that isn't quoted as deeply.
 - A backtick that isn't closed in its paragraph marks nothing. Each list item, heading, table row
   and deeper quote starts a paragraph.
 - A fence that is quoted more deeply than the opening one, or indented four more columns, is code.
 - Suggestions are dictionary words and learned words within two edits (one, for a word of under four
   letters), and ways to split the word in two. A word of over 128 bytes gets none.
+- A `NOSUGGEST` word is never suggested, even if another entry makes the same word.
+- A learned word is suggested as it was first written, so one that was in capitals stays in them.
 - A learned word takes no affixes. Text that the caller types as a replacement isn't checked.
 - One space follows a command's name, and any others are part of its argument.
+- A `REVIEW` with a bad size ends the session even in the middle of a review, which is then lost.
+- How many sessions there may be depends on the machine's memory. Any more callers get `BYE full`.
 - The server exits with 2 for a bad option, and with 1 if it can't use a dictionary or listen.

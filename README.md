@@ -31,7 +31,8 @@ The server has no sign-in and no TLS, so listen where only your tools can reach 
 
 ## Protocol
 Commands and replies are lines of UTF-8. A command may be in either case, and may end in LF or
-CR LF. Each gets one reply, so they can be sent ahead. Sizes and offsets count bytes.
+CR LF. Each gets one reply, so they can be sent ahead. A caller that does so has to read meanwhile,
+since it's cut off if a reply can't be sent for a minute. Sizes and offsets count bytes.
 
 | Command | What it does | Reply |
 |-|-|-|
@@ -48,7 +49,7 @@ the next `UNKNOWN`, or `DONE size`, followed by the corrected document and an LF
 |-|-|
 | `PICK n` | Replaces the word with suggestion n, counting from 1 |
 | `REPLACE text` | Replaces it with the text. Text with no capitals takes the word's capitalization |
-| `EXACT text` | Replaces it with exactly the text, which may be empty |
+| `EXACT text` | Replaces it with exactly the text. With nothing after the space, deletes it |
 | `SKIP` | Leaves it, this once |
 | `LEARN` | Leaves it, and accepts it in any capitalization until the connection closes |
 | `FINISH` | Leaves it and the rest of the document |
@@ -61,7 +62,8 @@ The codes are `unknown-dictionary`, `no-dictionary`, `not-reviewing`, `answer-ex
 a review), `bad-size`, `too-large`, `line-too-long`, `idle`, `full` and `shutdown`.
 
 A line may have 4 KiB, a document 4 MiB, its corrected version 8 MiB, and a session's learned words
-256 KiB in all. A caller may be silent for 30 minutes between commands.
+256 KiB in all. A caller may be silent for 30 minutes between commands. It has five minutes to send
+a document, and may be silent for one of them at a time.
 
 ## Dictionaries
 Each `NAME.dic` in the folder, with its `NAME.aff`, is read at the start. They're in Hunspell's
@@ -84,20 +86,23 @@ Proved, for every input on which the server doesn't panic or run out of memory:
   sent, has that word at that offset.
 - **Replacements.** One changes just the bytes of the word that was shown, and a draft that nothing
   replaces is the original. `PICK`, `REPLACE` and `EXACT` make one unless they're refused, and
-  nothing else does. Reading a command's name and argument is only tested.
+  nothing else does. An answer is refused only for a suggestion that isn't there, or at one of the
+  size limits. Reading a command's name and argument is only tested.
 - **Learning.** A session's learned words are exactly those that its own caller taught with `LEARN`,
   and no question is about one of them. Which spellings count as the same word is only tested.
 - **Affixes.** A dictionary's words are exactly its stems (but those that need an affix), and what
   they make with the prefixes and suffixes that their own flags allow. A rule applies exactly when
   the stem meets its condition, has what it strips, and would keep a letter. A condition is read as
   it's written, and a rule joins only the group with its line's flag. Splitting the files into
-  lines, fields and flags, and reading the stems and the groups' headings, are only tested.
+  lines, fields and flags, reading the stems and the groups' headings, and joining letters with
+  their accents before the rules see them, are only tested.
 - **Known words.** A dictionary accepts its words as they're listed, capitalized and in capitals,
   and nothing else. Treating accents and apostrophes alike is only tested.
 - **Capitalization.** Text that's typed without capitals, and each suggestion, is put in capitals
-  for a word in capitals, and gets a first capital for a word that has one, unless its first word has
-  capitals of its own. A suggestion that only adds a space keeps the word's own letters. What counts
-  as a capital is proved for A to Z, and tested for each other letter of Unicode that has two cases.
+  for a word in capitals, and gets a first capital for a word that has one, unless it has capitals
+  of its own before any space or apostrophe. A suggestion that only adds a space keeps the word's
+  own letters. What counts as a capital is proved for A to Z, and tested for each other letter of
+  Unicode that has two cases.
 
 Checked on every call: each suggestion is put through the review's own search for unknown words, and
 dropped if that finds one. It's proved that none skips this check, and that the search misses nothing.
@@ -105,12 +110,12 @@ dropped if that finds one. It's proved that none skips this check, and that the 
 Only tested:
 - What counts as an address or as code. It's proved only that passing over them moves nothing.
   src/prose.tests generates documents that have them next to each other, to words and to marks, in
-  lists, quotes, headings and tables.
+  lists, quotes, headings and tables, with each kind of line ending.
 - That files give the right words from end to end. src/dictionary_files.tests writes generated
   dictionaries in each style of flags, and compares them with a model that takes affixes off.
 - Which suggestions are offered and in what order, that a review uses the dictionary that was
-  chosen, and the limits. Generated sessions are compared with a plain model (src/model.tests), and
-  test/run.stet runs the largest inputs through the built server.
+  chosen, and the limits. No claim says that any is offered. Generated sessions are compared with a
+  plain model (src/model.tests), and test/run.stet sends the largest inputs to the built server.
 
 ## The code
 src/talk.stet holds the conversation, and protocol.stet its wire format. hunspell, affix and
