@@ -36,7 +36,6 @@ pub proof fn first_capital_stays(original: Str, text: Str, cased: Str) {
   if has_gained_capital(text, cased) {
     prove text.cut(' ').0 == text
     prove text.cut('\'').0 == text
-    ascii_cases(text.char_list()[0])
     prove cased.char_list().first() is some('A'..='Z')
   }
 }
