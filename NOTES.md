@@ -1,34 +1,9 @@
 # Notes
 
 ## Open questions
-SPEC.md is a brief, so these were decided here.
-
-- **Who supplies the dictionaries, and in what form?** Whoever runs the server, as a folder of
-  Hunspell `.aff` and `.dic` files. A caller picks one by name, and can't upload its own.
-- **What is marked code?** Markdown's backticks and fenced blocks. HTML's `<code>` and indented
-  blocks are read as prose, and so are HTML's tags and entities. They could be passed over, at the
-  risk of missing indented prose.
 - **Should a fence that is never closed hide what follows?** It does, with no warning, to the end of
   its quote or else of the document. That includes a fence in a list item, which Markdown ends with
   the item, and a heading that's underlined with `~~~~`. The alternative is to read it as prose.
-- **Where does an address end, if no space follows it?** At the first mark that a reader wouldn't
-  take as part of it. In doubt it runs on, so `http://a.org,teh` and `teh-a.org` are passed over
-  whole, as is `teh.I`. The other rules below list the marks. Stopping sooner would question parts
-  of real addresses.
-- **Is something that only might be an address questioned?** Yes: `src/main`, `.bashrc`, the `my` of
-  `my--site.com`, `Example.Com`, the label of `[text][label]`, and what follows a comma in a
-  `mailto:` link. Passing over them would also pass over prose such as `and/or`.
-- **Should capitals follow the dictionary's language?** They follow Unicode's general rules, so
-  Turkish `İyi`, German `STRAẞE`, and Greek capitals without their accents are questioned. The
-  alternative is to read a dictionary's `LANG` and keep rules for each language.
-- **Will your dictionaries load?** No published one has been tried. README.md says which parts of
-  the format are refused, and many dictionaries for heavily inflected languages use them.
-- **What is a session?** One connection. Its learned words outlast a document and a change of
-  dictionary, and are forgotten when it closes.
-- **Is a word that was learned as `Zorblax` questioned as `zorblax`?** No. SPEC.md says "never
-  questioned again", so it passes in any capitalization.
-- **Does a replacement that the caller types follow the original's capitalization?** Yes, if it's
-  all in lower case. Another answer puts text in exactly as it's typed.
 
 ## Rules that must always hold
 1. My document comes back byte for byte, apart from the replacements that I approved.
@@ -40,6 +15,24 @@ SPEC.md is a brief, so these were decided here.
 6. A correction keeps the capitalization of the word that it replaces.
 
 ## Other rules that a user would notice
+The owner has decided these:
+- In doubt an address runs on, so `http://a.org,teh`, `teh-a.org` and `teh.I` are passed over whole.
+- What only might be an address is questioned: `src/main`, `.bashrc`, the `my` of `my--site.com`,
+  `Example.Com`, the label of `[text][label]`, and what follows a comma in a `mailto:` link.
+- Marked code is Markdown's backticks and fenced blocks. Indented blocks are prose, and so is HTML,
+  with its `<code>`, tags and entities.
+- Capitals follow Unicode's general rules, whatever the language. So Turkish `İyi`, German `STRAẞE`,
+  and Greek capitals without their accents are questioned.
+- Whoever runs the server supplies the dictionaries, as a folder of Hunspell `.aff` and `.dic`
+  files. A caller picks one by name, and can't upload its own.
+- A dictionary that uses what isn't understood is refused. README.md says which parts those are.
+- A session is one connection. Its learned words outlast a document and a change of dictionary, and
+  are forgotten when it closes.
+- A word that was learned as `Zorblax` passes in any capitalization, even as `zorblax`.
+- A replacement that the caller types follows the original's capitalization, if it's all in lower
+  case. `EXACT` puts text in as it's typed.
+
+These follow from them, or were chosen here:
 - A word is a run of letters, with any apostrophes inside it. Hyphens and slashes separate words, so
   a dictionary entry such as `e-mail` or `ad hoc` is never matched or suggested.
 - A token with a digit, an inner underscore or a byte that isn't UTF-8 is passed over.
