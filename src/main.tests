@@ -271,22 +271,60 @@ test "a caller picks a suggestion by its number" with scenarios {
 const sample_aff: [u8] = embed "../dictionaries/en.aff"
 const sample_dic: [u8] = embed "../dictionaries/en.dic"
 
-test "the session in README.md, with the sample dictionary" with scenarios {
+fn with_sample_dictionary(scenario: fn()) {
   scenarios.run(
     main,
     settings: ["--listen", "127.0.0.1:8090", "--dictionaries", "dictionaries"],
     files: [("dictionaries/en.aff", sample_aff), ("dictionaries/en.dic", sample_dic)],
-    scene: () => {
-      begin("ann")
-      expect send("ann", "REVIEW 55\nTeh fox visited Zorb's CITYS. See `wrk` at zorb.example\n")
-        == "UNKNOWN 0 Teh: The\n"
-      expect send("ann", "PICK 1\n") == "UNKNOWN 16 Zorb's: Word's\n"
-      expect send("ann", "LEARN\n")
-        == "UNKNOWN 23 CITYS: CITY, CITY'S, CITIES, ITS, CATS, IT'S, CAT'S\n"
-      expect send("ann", "REPLACE cities\n")
-        == "DONE 56\nThe fox visited Zorb's CITIES. See `wrk` at zorb.example\n"
-    },
+    scenario,
   )
+}
+
+test "the session in README.md, with the sample dictionary" with scenarios {
+  with_sample_dictionary(() => {
+    begin("ann")
+    expect send("ann", "REVIEW 55\nTeh fox visited Zorb's CITYS. See `wrk` at zorb.example\n")
+      == "UNKNOWN 0 Teh: The\n"
+    expect send("ann", "PICK 1\n") == "UNKNOWN 16 Zorb's: Word's\n"
+    expect send("ann", "LEARN\n")
+      == "UNKNOWN 23 CITYS: CITY, CITY'S, CITIES, ITS, CATS, IT'S, CAT'S\n"
+    expect send("ann", "REPLACE cities\n")
+      == "DONE 56\nThe fox visited Zorb's CITIES. See `wrk` at zorb.example\n"
+  })
+}
+
+// Skips each word. Those must be the only questions, and the document must come back as it was.
+fn expect_questions(document: Str, questions: [(Int, Str)]) {
+  with_sample_dictionary(() => {
+    begin("ann")
+    var reply = review("ann", document)
+    for (offset, word) in questions {
+      expect reply.trim().cut(':').0 == "UNKNOWN {offset} {word}"
+      reply = send("ann", "SKIP\n")
+    }
+
+    expect reply == done(document)
+  })
+}
+
+test "a typo under a heading that's underlined with tildes is corrected" with scenarios {
+  with_sample_dictionary(() => {
+    begin("ann")
+    expect review("ann", "Words\n~~~~~\n\nteh dog\n") == "UNKNOWN 13 teh: the\n"
+    expect send("ann", "PICK 1\n") == done("Words\n~~~~~\n\nthe dog\n")
+  })
+}
+
+test "two underlines don't hide the section between them" with scenarios {
+  document = "Caf\u{e9}\r\n~~~~\r\nteh\r\n\r\nMore\r\n~~~~~~ \r\nwrod"
+  expect_questions(document, [(13, "teh"), (35, "wrod")])
+}
+
+test "tildes that underline nothing still mark code" with scenarios {
+  match each(0..2) {
+    0 => expect_questions("See this:\n~~~~\nzq\n~~~~\nteh", [(23, "teh")])
+    else => expect_questions("or\n~~~\nzq\n~~~\n~~~~\nzq\n~~~~\nteh", [(27, "teh")])
+  }
 }
 
 test "a document may arrive in parts, and a caller that leaves midway harms nobody" with scenarios {
