@@ -89,6 +89,7 @@ table Block      | opening: Str     | closing: Str | margin: Str {
   heading        | "## "            | "\n"         | ""
   tab_heading    | "#\t"            | "\n"         | ""
   listed_heading | "1) # "          | "\n"         | "   "
+  underlined     | "\n1\n~~~~\n"    | "\n\n"       | ""
   row            | "|"              | "|\n"        | ""
   indented       | "  "             | "\n\n"       | ""
   after_fence    | "~~~\nxa\n~~~\n" | "\n\n"       | ""
@@ -107,6 +108,10 @@ table Ending | text: Str {
 }
 
 data Layout { ending: Ending = :lf, has_byte_order_mark: Bool = false }
+
+fn Layout.start(self) -> Text {
+  if @has_byte_order_mark { "\u{feff}" } else { "" }
+}
 
 data Item { piece: Piece, gap: Gap }
 data Line { block: Block, first: Piece, rest: List<Item>, extra: Extra }
@@ -167,8 +172,7 @@ fn Block.carries_on(self, above: Block) -> Bool {
 }
 
 fn document_of(lines: [Line], layout: Layout) -> Document {
-  start = if layout.has_byte_order_mark { "\u{feff}" } else { "" }
-  var document = Document { ending: layout.ending, text: start }
+  var document = Document { ending: layout.ending, text: layout.start() }
   for i, line in lines {
     if i > 0 and line.block.carries_on(lines[i - 1].block) { document.add(">\n") }
     document.add_line(line)
@@ -301,5 +305,48 @@ test "a rate is prose, in any currency" {
     for document in ["{sign}9.99/teh", "9,99{sign}/teh", "9.5 {sign}/teh"] {
       expect words_of(document) == (document, "teh")
     }
+  }
+}
+
+// Whether `line`, just below `above`, is read as an underline or as an opening fence.
+fn role_of(line: Str, above: [u8], layout: Layout) -> Text {
+  lines = concat([above, "\n{line}\nteh `xa`\n\n{"~".repeat(20)}\nÉte’s"])
+  document = concat([layout.start(), lines.replace("\n", layout.ending.text)])
+  match words.all_words(of(document)) {
+    "teh Éte’s" => "underline"
+    "Éte’s" => "fence"
+    else => "neither"
+  }
+}
+
+test "four or more tildes underline a title that has no more characters than they do" {
+  layout = Layout { ending: each(Ending.all), has_byte_order_mark: each(false, true) }
+  not_utf8: List<u8> = [0xb0]
+  characters: List<List<u8>> = ["1", " ", "\t", "°", "\u{301}", "€", "🙂", not_utf8]
+  (after_title, after_tildes) = (each("", " \t "), each("", "\t  "))
+  for character in characters {
+    for length in 1..8 {
+      // If the paragraph went on past the underline, this backtick would pair with the next.
+      title = concat([character.repeat(length - 1), "`", after_title])
+      for count in 3..9 {
+        role = role_of("~".repeat(count) + after_tildes, title, layout)
+        expected = if count >= 4 and count >= length { "underline" } else { "fence" }
+        expect (title, count, role) == (title, count, expected)
+      }
+    }
+  }
+}
+
+test "only bare tildes underline, and only a line that is neither blank nor in a block" {
+  layout = Layout { ending: each(Ending.all), has_byte_order_mark: each(false, true) }
+  for above in ["1", "1\n2", "- 1", "> 1", "# 1", "---", "1\n~~~~", "```\n```\n1"] {
+    expect (above, role_of("~~~~~~", above, layout)) == (above, "underline")
+    for line in [" ~~~~~~", "\t~~~~~~", "- ~~~~~~", "~~~~~~xa", "~~~~~~ ~"] {
+      expect (above, line, role_of(line, above, layout)) == (above, line, "fence")
+    }
+  }
+
+  for above in ["", " \t", "\u{c}", "1\n", "```\n```", "1\n~~~\n~~~", "> ```", "> ```\n> 1"] {
+    expect (above, role_of("~~~~~~", above, layout)) == (above, "fence")
   }
 }
