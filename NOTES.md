@@ -13,6 +13,7 @@
    learns it.
 5. It stops at every unknown word in my prose, in order, and never in an address or in marked code.
 6. A correction keeps the capitalization of the word that it replaces.
+7. A heading's underline never opens a fenced block.
 
 ## Other rules that a user would notice
 The owner has decided these:
@@ -59,6 +60,11 @@ These follow from them, or were chosen here:
 - A slash that follows a word, code, a currency sign or `°` doesn't start a path, even with closing
   marks between them. So both words of `**yes**/no` are checked.
 - A document's lines may end in LF, CR LF or CR, and it may start with a byte order mark.
+- A line is an underline if it's four or more tildes from the first column, with only spaces or tabs
+  after them, just below a line that isn't blank, is no part of a fenced block, and has no more
+  characters than there are tildes. It ends its paragraph. In an open block, it closes as any fence.
+- Those characters are code points, without trailing spaces or tabs, or the document's byte order
+  mark. A sequence that isn't UTF-8 counts as one. A line of spaces, tabs and form feeds is blank.
 - A fence that opens in a quote ends at the first line that isn't quoted as deeply.
 - A backtick that isn't closed in its paragraph marks nothing. Each list item, heading, table row
   and deeper quote starts a paragraph.

@@ -2,6 +2,7 @@
 
 const backticks = ascii_set("`")
 const tildes = ascii_set("~")
+const blanks = ascii_set(" \t")
 const margin = ascii_set(" \t>")
 const line_ends = ascii_set("\r\n")
 const digits = ascii_set("0123456789")
@@ -54,6 +55,15 @@ fn Fence.is_closed_by(self, line: [u8]) -> Bool {
     and closing.column < @column + 4
 }
 
+// Whether the line is a row of tildes that makes a heading of `title`, the line above it.
+fn underlines(line: [u8], title: [u8]) -> Bool {
+  length = line.skip(0, tildes)
+  length >= 4
+    and line.skip(length, blanks) == line.size
+    and not title.trim().is_empty()
+    and title.trim_end_chars(blanks).utf8_lossy().char_count() <= length
+}
+
 // Whether a line, after its marks, is blank, a rule, a heading or a table's row.
 fn stands_alone(content: [u8]) -> Bool {
   content.skip(0, rule_marks) == content.size
@@ -103,6 +113,7 @@ pub fn without_code(document: [u8]) -> List<u8> {
   var prose = copy document, open: Fence? = none
   var start: Size = if document.starts_with(byte_order_mark) { byte_order_mark.size } else { 0 }
   var paragraph_start: Size = 0, paragraph_depth = 0, is_paragraph_over = true
+  var prose_above: [u8] = []  // the line just above, unless that's part of a fenced block
   while start < document.size {
     end = start + (document[start..].find_in(line_ends) else document.size - start)
     line = document[start..end]
@@ -112,10 +123,12 @@ pub fn without_code(document: [u8]) -> List<u8> {
       prose[start..end].fill(' ')
       if fence.is_closed_by(line) { open = none }
     } else {
-      open = opening_fence(line)
+      is_underline = underlines(line, prose_above)
+      open = if is_underline { none } else { opening_fence(line) }
       if open is not none { prose[start..end].fill(' ') }
+      prose_above = if open is none { line } else { [] }
       marks_end = content_start(line)
-      is_alone = open is not none or stands_alone(line[marks_end..])
+      is_alone = open is not none or is_underline or stands_alone(line[marks_end..])
       starts_list_item = marks_end > margin_end
       if is_paragraph_over or is_alone or starts_list_item or depth > paragraph_depth {
         blank_out_spans(edit prose[paragraph_start..start])

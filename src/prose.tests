@@ -310,7 +310,7 @@ test "a rate is prose, in any currency" {
 
 // Whether `line`, just below `above`, is read as an underline or as an opening fence.
 fn role_of(line: Str, above: [u8], layout: Layout) -> Text {
-  lines = concat([above, "\n{line}\nteh `xa`\n\n{"~".repeat(20)}\nÉte’s"])
+  lines = concat([above, "\n{line}\nteh `xa`\n\n1\n{"~".repeat(20)}\nÉte’s"])
   document = concat([layout.start(), lines.replace("\n", layout.ending.text)])
   match words.all_words(of(document)) {
     "teh Éte’s" => "underline"
