@@ -327,6 +327,22 @@ test "tildes that underline nothing still mark code" with scenarios {
   }
 }
 
+test "a fence that is never closed hides nothing" with scenarios {
+  expect_questions("```\nzq\n\nteh", [(4, "zq"), (8, "teh")])
+}
+
+test "a fence that is left open in a list item hides nothing" with scenarios {
+  expect_questions("- one\n  ```\n  zq\n- teh\n\nwrod", [(14, "zq"), (19, "teh"), (24, "wrod")])
+}
+
+test "a stray fence's own line is prose, and a later block is still code" with scenarios {
+  expect_questions("~~~zq\nteh\n\n```\nzq\n\nzq\n```\nwrod", [(3, "zq"), (6, "teh"), (26, "wrod")])
+}
+
+test "a fence that is left open in a quote marks the rest of the quote" with scenarios {
+  expect_questions("> ```\n> zq\n\nteh", [(12, "teh")])
+}
+
 test "a document may arrive in parts, and a caller that leaves midway harms nobody" with scenarios {
   with_server(() => {
     begin("ann")
