@@ -1,9 +1,9 @@
 # Notes
 
 ## Open questions
-- **Should a fence that is never closed hide what follows?** It does, with no warning, to the end of
-  its quote or else of the document. That includes a fence in a list item, which Markdown ends with
-  the item, and a heading that's underlined with `~~~~`. The alternative is to read it as prose.
+- **Should an unclosed fence's backticks still pair up as inline code?** They do, since its line is
+  ordinary prose. If a later run in its paragraph has as many, what's between them is passed over.
+  The alternative would question inline code that starts a line and ends on a later one.
 
 ## Rules that must always hold
 1. My document comes back byte for byte, apart from the replacements that I approved.
@@ -13,7 +13,10 @@
    learns it.
 5. It stops at every unknown word in my prose, in order, and never in an address or in marked code.
 6. A correction keeps the capitalization of the word that it replaces.
-7. A heading's underline never opens a fenced block.
+7. Outside a quote, nothing is passed over as a fenced block unless it has both an opening and a
+   closing fence, and an underline never opens one.
+8. A 4 MiB document gets its first reply in about a second at most, however many unclosed fences it
+   has, of whatever lengths and indents.
 
 ## Other rules that a user would notice
 The owner has decided these:
@@ -65,7 +68,9 @@ These follow from them, or were chosen here:
   characters than there are tildes. It ends its paragraph. In an open block, it closes as any fence.
 - Those characters are code points, without trailing spaces or tabs, or the document's byte order
   mark. A sequence that isn't UTF-8 counts as one. A line of spaces, tabs and form feeds is blank.
-- A fence that opens in a quote ends at the first line that isn't quoted as deeply.
+- Outside a quote, a fence that no later line closes is ordinary prose, and doesn't end its
+  paragraph. Later fences are judged afresh. A list item's end closes nothing.
+- A fence that opens in a quote ends at the first line that isn't quoted as deeply, closed or not.
 - A backtick that isn't closed in its paragraph marks nothing. Each list item, heading, table row
   and deeper quote starts a paragraph.
 - A fence that is quoted more deeply than the opening one, or indented four more columns, is code.

@@ -46,13 +46,52 @@ fn opening_fence(line: [u8]) -> Fence? {
   if is_inline_code { none } else { fence }
 }
 
+fn closing_fence(line: [u8]) -> Fence? {
+  fence = try fence_at(line, line.skip(0, margin))
+  if fence.label.is_empty() { fence } else { none }
+}
+
+fn Fence.may_close_at(self, column: Int) -> Bool { column < @column + 4 }
+
 // A fence that's quoted or indented further is part of the code, as in a page about Markdown.
 fn Fence.is_closed_by(self, line: [u8]) -> Bool {
-  closing = fence_at(line, line.skip(0, margin)) else return false
-  closing.label.is_empty()
-    and closing.marks.starts_with(@marks)
+  closing = closing_fence(line) else return false
+  closing.marks.starts_with(@marks)
     and closing.quote_depth == @quote_depth
-    and closing.column < @column + 4
+    and @may_close_at(closing.column)
+}
+
+// Sums up closing fences of one kind. Item n is the least column of any that has over n marks. So
+// adding a fence takes a step for each of its marks, and asking takes one, however many there are.
+type Closers { least_columns: List<Int> = [] }
+
+fn Closers.add(edit self, closing: Fence) {
+  @least_columns.grow_to(closing.marks.size, closing.column)
+  for edit least in @least_columns[..closing.marks.size] { least = min(least, closing.column) }
+}
+
+fn Closers.can_close(self, opening: Fence) -> Bool {
+  @least_columns.get(opening.marks.size - 1) is some(column) and opening.may_close_at(column)
+}
+
+// A stray is an opening fence, outside any quote, that no later line closes. Returns where each
+// one's line starts. Reading backward keeps the work linear, however many there are.
+fn find_strays(text: [u8]) -> Set<Int> {
+  var strays = Set<Int>(), later_backticks = Closers {}, later_tildes = Closers {}
+  var unread = text
+  while unread.find_last_where(b => b is '`' | '~') is some(mark) {
+    start = (unread[..mark].find_last_where(b => line_ends.has(b)) else -1) + 1
+    line = unread[start..].cut_in(line_ends).0
+    if opening_fence(line) is some(fence) and fence.quote_depth == 0 {
+      edit later = if fence.marks[0] == '`' { later_backticks } else { later_tildes }
+      if not later.can_close(fence) { strays.add(start) }
+      if closing_fence(line) is some(closing) { later.add(closing) }
+    }
+
+    unread = unread[..start]
+  }
+
+  strays
 }
 
 // Whether the line is a row of tildes that makes a heading of `title`, the line above it.
@@ -108,10 +147,11 @@ fn blank_out_spans(edit paragraph: [u8]) {
 }
 
 // Returns a copy of the document with spaces in place of its code. A fence that is never closed
-// runs to the end of its quote, or else of the document.
+// runs to the end of its quote. Outside a quote, it's prose.
 pub fn without_code(document: [u8]) -> List<u8> {
-  var prose = copy document, open: Fence? = none
-  var start: Size = if document.starts_with(byte_order_mark) { byte_order_mark.size } else { 0 }
+  first: Size = if document.starts_with(byte_order_mark) { byte_order_mark.size } else { 0 }
+  strays = find_strays(document[first..])
+  var prose = copy document, open: Fence? = none, start = first
   var paragraph_start: Size = 0, paragraph_depth = 0, is_paragraph_over = true
   var prose_above: [u8] = []  // the line just above, unless that's part of a fenced block
   while start < document.size {
@@ -124,7 +164,7 @@ pub fn without_code(document: [u8]) -> List<u8> {
       if fence.is_closed_by(line) { open = none }
     } else {
       is_underline = underlines(line, prose_above)
-      open = if is_underline { none } else { opening_fence(line) }
+      open = if is_underline or strays.has(start - first) { none } else { opening_fence(line) }
       if open is not none { prose[start..end].fill(' ') }
       prose_above = if open is none { line } else { [] }
       marks_end = content_start(line)

@@ -38,8 +38,15 @@ test "a fenced block is left out, with its label" {
 
 test "only a bare fence of the same kind, and as long, closes a block" {
   expect left_of("````\na\n```\nb\n~~~~\nc\n```` x\nd\n````\ne") == "e"
-  expect left_of("a\n```\nb\n\nc") == "a"
 }
+
+test "a fence that is never closed is a line of prose like any other" {
+  expect left_of("a\n```\nb\n\nc") == "a ``` b c"
+  expect left_of("a `b\n~~~\nc` d") == "a d"
+  expect left_of("```a\nb``` c") == "c"
+}
+
+test "an underline closes a block that is open" { expect left_of("~~~\na\n\nb\n~~~~\nc") == "c" }
 
 test "a fence that is quoted or indented further doesn't close a block" {
   expect left_of("```\n{each("> ", "    ", "\t")}```\na\n   ```\nb") == "b"
