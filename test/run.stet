@@ -57,8 +57,12 @@ fn with_session(port: net.Port, name: Str, work: fn(edit Connection) fails liste
 // The largest document that is `filler` over and over, and then one typo.
 fn largest_document(edit caller: Connection, filler: Str) {
   body = filler.repeat((max_document_size - 6) / filler.size).pad_end(max_document_size - 6)
+  started = Clock.monotonic()
   send_document(edit caller, "{body}\n\nCtas")
   expect_line(edit caller, "UNKNOWN {max_document_size - 4} Ctas: Cats")
+
+  // It should take under a second. The rest is room for a slow or busy machine.
+  if Clock.monotonic() - started > 5s { panic("the first reply was slow") }
   caller.send("PICK 1\n")
   expect_document(edit caller, "{body}\n\nCats")
 }
@@ -145,6 +149,8 @@ fn main() {
   unclosed_runs = List.filled_by(2800, n => "cat{"`".repeat(n + 1)}").join(" ")
   long_run = "cat {"`".repeat(max_document_size - 10)}"
   wide_fence = "{" ".repeat(2 << 20)}~~~\n{">~~~\n".repeat(400_000)}~~~\n"
+  ever_shorter = List.filled_by(2800, n => "{"~".repeat(2803 - n)}\n").join("")
+  ever_deeper = List.filled_by(1600, n => "{"\t".repeat(n)}~~~~\n").join("")
   for filler in [
     "Cats, cat. ",
     "`1",
@@ -167,6 +173,14 @@ fn main() {
     wide_fence,
     long_run,
     unclosed_runs,
+    "~~~1\n",
+    "```1\r",
+    "- ```\n",
+    "1\n~~~~\n",
+    ever_shorter,
+    ever_deeper + "~~~\n".repeat(700_000),
+    "~~~1\n".repeat(400_000) + "\t~~~\n".repeat(400_000),
+    "~".repeat(max_document_size - 6),
   ] {
     with_session(
       port,
