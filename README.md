@@ -65,6 +65,21 @@ A line may have 4 KiB, a document 4 MiB, its corrected version 8 MiB, and a sess
 256 KiB in all. A caller may be silent for 30 minutes between commands. It has five minutes to send
 a document, and may be silent for one of them at a time.
 
+## Fenced blocks
+Three or more backticks or tildes open a block of code only if a later line closes it. Otherwise
+their line is prose. In a quote, a block ends with the quote, closed or not. A heading's underline
+opens nothing: that's four or more tildes from the first column, just below a line of prose, and at
+least as long as it. NOTES.md has the exact rules.
+
+Some documents can't be settled by those rules, and there's no warning of it:
+- A forgotten fence may pair with a later block's, or with an underline, even past the end of its
+  list item. The prose between them is passed over, and that block's code may be questioned.
+- Three tildes under `API`, or a row that's shorter than its heading, may still open a block. So may
+  a row of tildes above a heading.
+- A bare fence of four or more tildes, just below a line that's no longer, is taken for an
+  underline, so its code is questioned.
+- An unclosed fence's backticks may pair with as many later in the same paragraph, as inline code.
+
 ## Dictionaries
 Each `NAME.dic` in the folder, with its `NAME.aff`, is read at the start. They're in Hunspell's
 format, in UTF-8. The `en` here is a sample of some 200 stems, so bring a full one for real use.
@@ -110,7 +125,8 @@ dropped if that finds one. It's proved that none skips this check, and that the 
 Only tested:
 - What counts as an address or as code. It's proved only that passing over them moves nothing.
   src/prose.tests generates documents that have them next to each other, to words and to marks, in
-  lists, quotes, headings and tables, with each kind of line ending.
+  lists, quotes, headings and tables, with each kind of line ending. src/fences.tests compares the
+  fenced blocks that are found with a plain model, and test/run.stet times 4 MiB of unclosed fences.
 - That files give the right words from end to end. src/dictionary_files.tests writes generated
   dictionaries in each style of flags, and compares them with a model that takes affixes off.
 - Which suggestions are offered and in what order, that a review uses the dictionary that was
