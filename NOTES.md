@@ -1,9 +1,9 @@
 # Notes
 
 ## Open questions
-- **Should an unclosed fence's backticks still pair up as inline code?** They do, since its line is
-  ordinary prose. If a later run in its paragraph has as many, what's between them is passed over.
-  The alternative would question inline code that starts a line and ends on a later one.
+- **Should `ALL PICK` split a word at a soft hyphen?** It doesn't. If `a lot` is picked, an `alot`
+  with a soft hyphen after its `a` stays unsettled, since that split would never be suggested there.
+  The same goes for a space that would fall inside a letter, as in the `ß` that stands for `SS`.
 
 ## Rules that must always hold
 1. My document comes back byte for byte, apart from the replacements that I approved.
@@ -11,12 +11,18 @@
 3. I'm never offered a suggestion that the checker would itself question.
 4. A word that I've taught it is never questioned again in my session, and nobody else's session
    learns it.
-5. It stops at every unknown word in my prose, in order, and never in an address or in marked code.
+5. It stops at every unknown word in my prose that I haven't settled, in order, and never in an
+   address or in marked code.
 6. A correction keeps the capitalization of the word that it replaces.
 7. Outside a quote, nothing is passed over as a fenced block unless it has both an opening and a
    closing fence, and an underline never opens one.
 8. A 4 MiB document gets its first reply in about a second at most, however many unclosed fences it
    has, of whatever lengths and indents.
+9. After `UNDO`, my session goes on exactly as if I had never given that answer.
+10. `ALL` changes only places where I would have been asked about that word, and every other byte
+    comes back as it would have.
+11. On a 4 MiB document, each `ALL` or `UNDO` is answered in about a second at most, even if the
+    word occurs a million times.
 
 ## Other rules that a user would notice
 The owner has decided these:
@@ -35,6 +41,10 @@ The owner has decided these:
 - A word that was learned as `Zorblax` passes in any capitalization, even as `zorblax`.
 - A replacement that the caller types follows the original's capitalization, if it's all in lower
   case. `EXACT` puts text in as it's typed.
+- `ALL` takes words to be the same if `LEARN` does. It leaves alone earlier or settled occurrences,
+  spellings that the dictionary accepts, and text that a replacement put in.
+- If several words were shown as one suggestion, `ALL PICK` takes the one with the fewest capitals,
+  and then the first in byte order.
 
 These follow from them, or were chosen here:
 - A word is a run of letters, with any apostrophes inside it. Hyphens and slashes separate words, so
@@ -79,6 +89,9 @@ These follow from them, or were chosen here:
 - A `NOSUGGEST` word is never suggested, even if another entry makes the same word.
 - A learned word is suggested as it was first written, so one that was in capitals stays in them.
 - A learned word takes no affixes. Text that the caller types as a replacement isn't checked.
+- Whether an `ALL PICK`'s result passes is judged when it's given, so a later `LEARN` settles no more.
+  An occurrence that's too long to get suggestions still gets the correction.
+- A `LEARN` that's refused isn't an answer, so those before it can still be taken back.
 - One space follows a command's name, and any others are part of its argument.
 - A `REVIEW` with a bad size ends the session even in the middle of a review, which is then lost.
 - How many sessions there may be depends on the machine's memory. Any more callers get `BYE full`.
