@@ -366,3 +366,59 @@ test "a review that is cut off by QUIT or a shutdown returns no document" with s
     expect last_words("bob", "") == "BYE shutdown\n"
   })
 }
+
+const not_reviewing = "ERROR not-reviewing send a document with REVIEW first\n"
+const answer_expected = "ERROR answer-expected answer for the word, or FINISH\n"
+const nothing_to_undo = "ERROR nothing-to-undo this review has no answer that can be taken back\n"
+
+test "UNDO brings back each question as it was, as far as the first" with scenarios {
+  with_server(() => {
+    begin("ann")
+    var questions: List<Text> = [review("ann", "The Teh CITYS, alot zzzz qqqq")]
+    for answer in ["PICK 1", "SKIP", "REPLACE sheep", "EXACT "] {
+      questions.push(send("ann", "{answer}\n"))
+      expect send("ann", "PICK 9\n").starts_with("ERROR no-such-suggestion")
+    }
+
+    for question in reverse questions[..4] { expect send("ann", "undo\r\n") == question }
+    expect send("ann", "UNDO\n") == nothing_to_undo
+    expect send("ann", "REPLACE cat\n") == questions[1]
+    expect send("ann", "FINISH\n") == done("The Cat CITYS, alot zzzz qqqq")
+  })
+}
+
+test "LEARN and DONE make the answers so far final" with scenarios {
+  with_server(() => {
+    begin("ann")
+    expect review("ann", "qqqq zzzz xxxx jjjj") == "UNKNOWN 0 qqqq\n"
+    expect send("ann", "EXACT 1\nLEARN\n") == "UNKNOWN 5 zzzz\nUNKNOWN 10 xxxx\n"
+    expect send("ann", "EXACT 2\nUNDO\n") == "UNKNOWN 15 jjjj\nUNKNOWN 10 xxxx\n"
+    expect send("ann", "UNDO\n") == nothing_to_undo
+    expect send("ann", "SKIP\nEXACT 3\n") == "UNKNOWN 15 jjjj\n{done("1 zzzz xxxx 3")}"
+    expect send("ann", "UNDO\n") == not_reviewing
+    expect review("ann", "qqqq") == "UNKNOWN 0 qqqq\n"
+    expect send("ann", "UNDO\n") == nothing_to_undo
+  })
+}
+
+test "a LEARN that is refused makes nothing final" with scenarios {
+  with_server(() => {
+    begin("ann")
+    long = "z".repeat((256 << 10) + 1)
+    expect review("ann", "qqqq {long}") == "UNKNOWN 0 qqqq\n"
+    expect send("ann", "SKIP\n") == "UNKNOWN 5 {long}\n"
+    expect send("ann", "LEARN\n").starts_with("ERROR learned-full")
+    expect send("ann", "UNDO\n") == "UNKNOWN 0 qqqq\n"
+  })
+}
+
+fn expect_unknown_command(line: Str) {
+  with_server(() => {
+    begin("ann")
+    expect review("ann", "zzzz") == "UNKNOWN 0 zzzz\n"
+    expect send("ann", "{line}\nSKIP\n") == answer_expected + done("zzzz")
+    expect last_words("ann", "{line}\n") == "BYE bad-command\n"
+  })
+}
+
+test "UNDO takes no argument" with scenarios { expect_unknown_command(each("UNDO 1", "UNDO ")) }

@@ -7,7 +7,7 @@ pub const max_document_size = 4 << 20
 pub const max_corrected_size = 2 * max_document_size
 
 // What to do about the doubtful word.
-pub type Answer = pick(Int) | replace(Text) | exact(Text) | skip | learn | finish
+pub type Answer = pick(Int) | replace(Text) | exact(Text) | skip | learn | finish | undo
 
 pub type Command =
   | dictionaries
@@ -26,6 +26,7 @@ pub table Refusal    | code: Str            | explanation: Str {
   no_such_suggestion | "no-such-suggestion" | "suggestions are counted from 1"
   too_large          | "too-large"          | "the corrected document would be over its limit"
   learned_full       | "learned-full"       | "this session has no room for the word"
+  nothing_to_undo    | "nothing-to-undo"    | "this review has no answer that can be taken back"
 }
 
 pub fn Refusal.line(self) -> Text { "ERROR {@code} {@explanation}\n" }
@@ -64,6 +65,7 @@ fn parse_line(name: Str, argument: Str?) -> Command {
     ("SKIP", none) => :answer(:skip)
     ("LEARN", none) => :answer(:learn)
     ("FINISH", none) => :answer(:finish)
+    ("UNDO", none) => :answer(:undo)
     ("QUIT", none) => :quit
     else => :unknown
   }

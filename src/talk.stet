@@ -139,10 +139,10 @@ fn await_question(checker: Checker, text: [u8], from: Size) -> Question? {
 }
 
 // Whether the review's next search is due to begin at `from`: at the start of the document, and
-// after that at the end of the word that was last asked about.
+// after that where the last answer left the draft.
 spec fn is_due_at(from: Size) -> Bool {
   (ask never called and from == 0)
-    or (last ask(_, question, _, _) returned :go_on and from == question.doubt.end())
+    or (last ask(_, _, answered, _) returned :go_on and from == answered.position)
 }
 
 // Asks about each doubtful word in turn, and then sends the document back.
@@ -209,14 +209,13 @@ fn review(
   claim if succeeds { has_learned_since(old taught, taught) }
 
   text = in_background(() => prose.of(document))
-  var draft = Draft.new(document), from: Size = 0
+  var draft = Draft.new(document)
   loop {
-    invariant is_due_at(from) and draft.original == document and draft.position <= from
+    invariant is_due_at(draft.position) and draft.original == document
     invariant has_learned_since(old taught, taught)
 
-    question = await_question(Checker { dictionary, taught }, text, from) else break
+    question = await_question(Checker { dictionary, taught }, text, draft.position) else break
     if ask(edit connection, question, edit draft, edit taught) is :stop { break }
-    from = question.doubt.end()
   }
 
   protocol.send_document(edit connection, draft.finish())
@@ -247,7 +246,9 @@ fn ask(
 
   claim if succeeds { has_learned_since(old taught, taught) }
   claim draft.original == (old draft).original
-  claim draft.position == (old draft).position or draft.position == question.doubt.end()
+  claim if succeeds and result is :go_on {
+    draft.position == question.doubt.end() or last read_answer returned :undo
+  }
 
   connection.send(question.line())
   loop {
@@ -291,7 +292,7 @@ fn carry_out(answer: Answer, question: Question, edit draft: Draft, edit taught:
         and replacement == question.suggestions[number - 1].bytes
       :replace(text) => replacement == writing.adapt_typed(text, question.doubt.word).bytes
       :exact(text) => replacement == text.bytes
-      :skip | :learn | :finish => false
+      :skip | :learn | :finish | :undo => false
     }
   }
 
@@ -307,6 +308,7 @@ fn carry_out(answer: Answer, question: Question, edit draft: Draft, edit taught:
         is_too_much(draft, question.doubt, writing.adapt_typed(text, question.doubt.word))
       :exact(text) => is_too_much(draft, question.doubt, text)
       :learn => taught.total_size + question.doubt.word.size > 256 << 10
+      :undo => not draft.can_undo()
       :skip | :finish => false
     }
   }
@@ -330,9 +332,15 @@ fn carry_out(answer: Answer, question: Question, edit draft: Draft, edit taught:
     }
     :replace(text) => correct(edit draft, doubt, writing.adapt_typed(text, doubt.word))
     :exact(text) => correct(edit draft, doubt, text)
-    :skip => {}
+    :skip => draft.keep(doubt.end())
     :learn => {
       if not taught.add(doubt.word) { fail Refusal.learned_full }
+      draft.keep(doubt.end())
+      draft.make_final()  // An earlier question may have been about the word that's now learned.
+    }
+    :undo => {
+      if not draft.can_undo() { fail Refusal.nothing_to_undo }
+      draft.undo()
     }
     :finish => return :stop
   }
