@@ -6,7 +6,7 @@ import server/listener { Connection, EndReason }
 import ./catalog { Catalog }
 import ./checker { Checker, Doubt }
 import ./dictionary { Dictionary }
-import ./draft { Draft }
+import ./draft { Draft, Passage }
 import ./learned { Learned }
 import ./prose
 import ./protocol { Answer, Goodbye, Question, Refusal }
@@ -87,55 +87,64 @@ fn in_background<R: Copy + Owned>(work: pure fn() -> R) -> R {
     else fail if tasks.is_canceled() { EndReason.draining } else { EndReason.full }
 }
 
-fn next_question(checker: Checker, text: [u8], from: Size) -> Question? {
+// Returns the text up to the next doubtful word, and the question about that word.
+fn next_question(checker: Checker, draft: Draft) -> (Passage, Question?) {
   // The caller is never asked about a word that it has taught, or that's in the dictionary.
-  claim if result is some(question) {
+  claim if result.1 is some(question) {
     not checker.taught.has(question.doubt.word)
       and not checker.dictionary.accepts(question.doubt.word)
   }
 
-  claim if result is some(question) {
+  claim if result.1 is some(question) {
     every suggestion in question.suggestions { checker.next_doubt(suggestion, 0) is none }
   }
 
-  claim if result is some(Question { doubt, suggestions }) {
+  claim if result.1 is some(Question { doubt, suggestions }) {
     every suggestion in suggestions { suggest.is_written_like(doubt.word, suggestion) }
   }
 
-  claim if result is none { checker.unknown_words(text, from).is_empty() }
+  claim if result.1 is none { draft.open_words(checker, draft.position).is_empty() }
 
-  doubt = try checker.next_doubt(text, from)
-  Question { suggestions: suggest.corrections(checker, doubt.word), doubt }
+  passage = draft.next_passage(checker)
+  doubt = passage.doubt else return (passage, none)
+  question = Question { suggestions: suggest.corrections(checker, doubt.word), doubt }
+  (passage, question)
 }
 
 spec fn is_about_first(question: Question, unknown: [Word]) -> Bool {
   unknown.first() == Word { start: question.doubt.start, text: question.doubt.word }
 }
 
-// Hands the search to another thread, and returns what it found.
-fn await_question(checker: Checker, text: [u8], from: Size) -> Question? {
+// Hands the search to another thread, and moves the draft on to what it found.
+fn await_question(checker: Checker, edit draft: Draft) -> Question? {
+  spec open = (old draft).open_words(checker, (old draft).position)
   claim if succeeds {
     match result {
-      some(question) => is_about_first(question, checker.unknown_words(text, from))
-      none => checker.unknown_words(text, from).is_empty()
+      some(question) => is_about_first(question, open)
+      none => open.is_empty()
     }
   }
 
   claim if succeeds and result is some(Question { doubt, suggestions }) {
-    from <= doubt.start
-      and doubt.end() <= text.size
-      and text[doubt.start..doubt.end()] == doubt.word.bytes
+    (old draft).position <= doubt.start
+      and doubt.end() <= draft.prose.size
+      and draft.prose[doubt.start..doubt.end()] == doubt.word.bytes
       and not doubt.word.bytes.has(' ')
       and not checker.taught.has(doubt.word)
       and every suggestion in suggestions { checker.unknown_words(suggestion, 0).is_empty() }
       and every suggestion in suggestions { suggest.is_written_like(doubt.word, suggestion) }
   }
 
-  found = in_background(() => next_question(checker, text, from))
+  (passage, question) = in_background(() => next_question(checker, draft))
+  draft.advance(passage)
+  question
+}
 
-  // The search for a proof is slow without this step.
-  prove if found is none { checker.unknown_words(text, from).is_empty() }
-  found
+// Only settled words make this a search, which needs another thread.
+fn await_text(draft: Draft) -> List<u8> {
+  claim if succeeds { result == draft.text() }
+
+  if draft.settled.is_empty() { draft.finish() } else { in_background(() => draft.finish()) }
 }
 
 // Whether the review's next search is due to begin at `from`: at the start of the document, and
@@ -153,11 +162,11 @@ fn review(
   document: [u8],
 ) {
   // What's sent back is a draft of the document, which only the caller's answers have changed.
-  claim before Draft.new(original) { original == document }
+  claim before Draft.new(original, text) { original == document and text == prose.of(document) }
   claim Draft.new.calls.size <= 1
   claim before carry_out(answer, _, _, _) { last read_answer returned answer }
   claim never uses Draft.replace except [carry_out]
-  claim before protocol.send_document(_, corrected) { last Draft.finish returned corrected }
+  claim before protocol.send_document(_, corrected) { last await_text returned corrected }
 
   // It's sent once, after the last question.
   claim if succeeds { protocol.send_document.calls.size == 1 }
@@ -209,16 +218,16 @@ fn review(
   claim if succeeds { has_learned_since(old taught, taught) }
 
   text = in_background(() => prose.of(document))
-  var draft = Draft.new(document)
+  var draft = Draft.new(document, text)
   loop {
     invariant is_due_at(draft.position) and draft.original == document
     invariant has_learned_since(old taught, taught)
 
-    question = await_question(Checker { dictionary, taught }, text, draft.position) else break
+    question = await_question(Checker { dictionary, taught }, edit draft) else break
     if ask(edit connection, question, edit draft, edit taught) is :stop { break }
   }
 
-  protocol.send_document(edit connection, draft.finish())
+  protocol.send_document(edit connection, await_text(draft))
 }
 
 type Next = go_on | stop
@@ -286,13 +295,14 @@ fn carry_out(answer: Answer, question: Question, edit draft: Draft, edit taught:
   // Only an answer that asks for it changes the document, and then just in the word's place.
   claim if fails or answer is :skip | :learn | :finish { draft.text() == (old draft).text() }
   claim Draft.replace.calls.size <= 1
-  claim before Draft.replace(_, start, end, replacement) {
-    start == question.doubt.start and end == question.doubt.end() and match answer {
+  claim before Draft.replace(changed, end, replacement) {
+    changed.position == question.doubt.start and end == question.doubt.end() and match answer {
       :pick(number) => 1 <= number <= question.suggestions.size
         and replacement == question.suggestions[number - 1].bytes
       :replace(text) => replacement == writing.adapt_typed(text, question.doubt.word).bytes
       :exact(text) => replacement == text.bytes
-      :skip | :learn | :finish | :undo => false
+      :skip | :learn => replacement == changed.original[changed.position..end]
+      :finish | :undo => false
     }
   }
 
@@ -349,11 +359,11 @@ fn carry_out(answer: Answer, question: Question, edit draft: Draft, edit taught:
 }
 
 fn correct(edit draft: Draft, doubt: Doubt, replacement: Str) {
-  if draft.size() - doubt.word.size + replacement.size > protocol.max_corrected_size {
+  if draft.size - doubt.word.size + replacement.size > protocol.max_corrected_size {
     fail Refusal.too_large
   }
 
-  draft.replace(doubt.start, doubt.end(), replacement)
+  draft.replace(doubt.end(), replacement)
 }
 
 // The listener calls this when a connection ends, unless handle_connection returned normally.
