@@ -1,6 +1,7 @@
 // Suggests corrections for a doubtful word.
 import unicode
 import ./checker { Checker }
+import ./learned
 import ./lexicon { Match }
 import ./words
 import ./writing
@@ -41,13 +42,17 @@ fn splits(word: Str) -> List<Text> {
   phrases
 }
 
+fn near(checker: Checker, typed: Str) -> List<Match> {
+  checker.dictionary.lexicon.near(typed) + checker.taught.lexicon.near(typed)
+}
+
 // Returns guesses, likeliest first and capitalized like `word`. Nothing has checked them yet.
 fn guesses(checker: Checker, word: Str) -> List<Text> {
   claim every guess in result { is_written_like(word, guess) }
 
   if word.size > lexicon.max_word_size { return [] }
   typed = writing.normalize(word)
-  var matches = checker.dictionary.lexicon.near(typed) + checker.taught.lexicon.near(typed)
+  var matches = near(checker, typed)
   matches.sort_by(found => rank(found, typed))
   cased = matches.map(found => writing.imitate(found.word, word))
   prove every i, guess in cased { writing.imitates(word, matches[i].word, guess) }
@@ -76,4 +81,45 @@ pub fn corrections(checker: Checker, word: Str) -> List<Text> {
   }
 
   suggestions
+}
+
+// What a suggestion was made from, apart from the way that one occurrence is written. A split has
+// the key of its first part, since that part's size in bytes depends on how it's written.
+pub type Source = listed(Text) | split(first_key: Text)
+
+// `suggestion` has to be one of the word's corrections.
+pub fn source_of(checker: Checker, word: Str, suggestion: Str) -> Source {
+  if suggestion.cut(' ') is (first, some(_)) { return :split(learned.key_of(first)) }
+  shown = near(checker, writing.normalize(word))
+    .filter(found => writing.imitate(found.word, word) == suggestion)
+  plainest = shown.min_by(found => (writing.capital_count(found.word), found.word))
+    else panic("a suggestion with no space is a listed word")
+  :listed(plainest.word)
+}
+
+// Puts a space after the part of `word` that has this key, if that leaves two words.
+fn split_after(first_key: Str, word: Str) -> Text? {
+  claim if result is some(phrase) { is_split_of(word, phrase) }
+
+  // A longer part never has a shorter key. Trying every place would be too slow for a word that's
+  // written in a hundred thousand ways.
+  places = unicode.char_indices(word).list().filter(((_, c)) => unicode.is_letter(c))
+  count = places.partition_point(((at, _)) => learned.key_of(word[..at]).size <= first_key.size)
+  (at, _) = try places.get(count - 1)
+  (first, second) = (word[..at], word[at..])
+  if learned.key_of(first) != first_key { return none }
+  if words.is_one_word(first) and words.is_one_word(second) { "{first} {second}" } else { none }
+}
+
+// Writes a correction as it would be suggested for `word`, unless that wouldn't pass the checker.
+pub fn correction_from(checker: Checker, source: Source, word: Str) -> Text? {
+  claim if result is some(correction) { checker.unknown_words(correction, 0).is_empty() }
+  claim if result is some(correction) { is_written_like(word, correction) }
+
+  guess = match source {
+    :listed(listed) => writing.imitate(listed, word)
+    :split(first_key) => try split_after(first_key, word)
+  }
+
+  if checker.next_doubt(guess, 0) is none { guess } else { none }
 }

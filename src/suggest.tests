@@ -53,3 +53,45 @@ test "a name after an apostrophe doesn't cost a sentence its first capital" {
   expect suggested("l'Europe", "L'Eurpoe") == "L'Europe"
   expect hunspell.parse("PFX L Y 1\nPFX L 0 l'", "1\nEurope/L").accepts("L'Europe")
 }
+
+// What `other` becomes, when `suggestion` is picked for `word`.
+fn carried(stems: Str, word: Str, suggestion: Text, other: Str) -> Text? {
+  dictionary = hunspell.parse(aff, "0\n{stems.replace(" ", "\n")}")
+  var taught = Learned.new()
+  expect taught.add("Zorblax")
+  checker = Checker { dictionary, taught }
+  expect corrections(checker, word).has(suggestion)
+  correction_from(checker, source_of(checker, word, suggestion), other)
+}
+
+test "a picked word takes each occurrence's capitals and apostrophes" {
+  expect carried("the", "TEH", "THE", "teh") == "the"
+  expect carried("Paris", "PARISS", "PARIS", "pariss") == "Paris"
+  expect carried("iPhone", "IPHONEE", "IPHONE", "Iphonee") == "iPhone"
+  expect carried("don't", "don'tt", "don't", "Don’tt") == "Don’t"
+  expect carried("don't", "DON’TT", "DON’T", "don'tt") == "don't"
+  expect carried("the", "ZORBLX", "ZORBLAX", "zorblx") == "Zorblax"
+}
+
+test "of the words behind one suggestion, the one with the fewest capitals is picked" {
+  expect carried("Polish POLISH polish", "POLSIH", "POLISH", "polsih") == "polish"
+  expect carried("Polish polish", "polsih", "Polish", "pOLSIH") == "Polish"
+  expect carried("eBay Ebay EBay", "EBAYY", "EBAY", "ebayy") == "Ebay"
+  expect carried("maße masse", "MASSEE", "MASSE", "massee") == "masse"
+  expect carried("ba ca da fa ga ha ja Ka ka", "XA", "KA", "xa") == "ka"
+}
+
+test "a picked split falls between the same letters, however they're written" {
+  expect carried("a lot", "ALOT", "A LOT", "Alot") == "A lot"
+  expect carried("café in", "CAFÉIN", "CAFÉ IN", "cafe\u{301}in") == "cafe\u{301} in"
+  expect carried("don't go", "don'tgo", "don't go", "Don’tgo") == "Don’t go"
+  expect carried("groß see", "GROSSSEE", "GROSS SEE", "großsee") == "groß see"
+  expect carried("into it", "intoit", "into it", "in\u{ad}toit") == "in\u{ad}to it"
+  expect carried("한 글", "한글", "한 글", unicode.nfd("한글")) == unicode.nfd("한 글")
+}
+
+test "a picked split isn't made where it wouldn't be suggested" {
+  expect carried("in Paris", "INPARIS", "IN PARIS", "inparis") is none
+  expect carried("a lot", "alot", "a lot", "a\u{ad}lot") is none
+  expect carried("das see", "DASSEE", "DAS SEE", "daßee") is none
+}

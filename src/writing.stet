@@ -24,6 +24,8 @@ pub fn casing_of(word: Str) -> Casing {
 
 pub fn has_capital(text: Str) -> Bool { text.chars.any(c => is_capital(c)) }
 
+pub fn capital_count(text: Str) -> Int { text.char_list().count(c => is_capital(c)) }
+
 spec fn is_initial(c: Char) -> Bool { has_case(c) or c.is_digit() }
 
 // Whether `cased` is `text` with a capital for its first letter, and with no other change.
