@@ -422,3 +422,119 @@ fn expect_unknown_command(line: Str) {
 }
 
 test "UNDO takes no argument" with scenarios { expect_unknown_command(each("UNDO 1", "UNDO ")) }
+
+test "ALL goes only before PICK, REPLACE, EXACT or SKIP, with one space" with scenarios {
+  rest = each(
+    "",
+    " ",
+    " LEARN",
+    " FINISH",
+    " UNDO",
+    " QUIT",
+    " ALL SKIP",
+    " REVIEW 4",
+    "  SKIP",
+    " SKIP ",
+    " PICK",
+    " PICK one",
+    " REPLACE ",
+    " EXACT",
+  )
+  expect_unknown_command("ALL{rest}")
+}
+
+// Reviews a document with the sample dictionary. Each reply has to start as it's given here.
+fn expect_replies(document: Str, first: Str, turns: [(Str, Str)]) {
+  with_sample_dictionary(() => {
+    begin("ann")
+    expect review("ann", document).first_bytes(first.size) == first
+    for (line, reply) in turns {
+      expect send("ann", "{line}\n").first_bytes(reply.size) == reply
+    }
+  })
+}
+
+test "what ALL PICK settled stands after FINISH" with scenarios {
+  expect_replies("Teh dog, teh wrod, TEH cat", "UNKNOWN 0 Teh:", [
+    ("ALL PICK 1", "UNKNOWN 13 wrod:"),
+    ("FINISH", done("The dog, the wrod, THE cat")),
+    ("UNDO", not_reviewing),
+    ("ALL SKIP", not_reviewing),
+  ])
+}
+
+test "ALL leaves earlier occurrences, code, addresses and other words" with scenarios {
+  expect_replies("zq zq `zq` zq.org zq's Zq-dog", "UNKNOWN 0 zq\n", [
+    ("SKIP", "UNKNOWN 3 zq\n"),
+    ("all replace cat", "UNKNOWN 18 zq's"),
+    ("SKIP", done("zq cat `zq` zq.org zq's Cat-dog")),
+  ])
+}
+
+test "ALL PICK writes the correction as it would be suggested in each place" with scenarios {
+  expect_replies("PARISS pariss ALOT alot Alot don'tt Don’tt", "UNKNOWN 0 PARISS:", [
+    ("ALL PICK 1", "UNKNOWN 14 ALOT:"),
+    ("ALL PICK 2", "UNKNOWN 29 don'tt:"),
+    ("ALL PICK 1", done("PARIS Paris A LOT a lot A lot don't Don’t")),
+  ])
+}
+
+test "ALL leaves accepted spellings, and text that a replacement put in" with scenarios {
+  expect_replies("paris Paris zq pAris PARIS Zq", "UNKNOWN 0 paris:", [
+    ("ALL EXACT zq", "UNKNOWN 12 zq\n"),
+    ("ALL EXACT x", done("zq Paris x zq PARIS x")),
+  ])
+}
+
+test "an occurrence whose correction wouldn't pass is questioned in its turn" with scenarios {
+  (answer, middle) = each(("LEARN", "inparis"), ("ALL SKIP", "inparis"), ("ALL EXACT ", ""))
+  expect_replies("INPARIS inparis inParis", "UNKNOWN 0 INPARIS: IN PARIS", [
+    ("ALL PICK 1", "UNKNOWN 8 inparis"),
+    (answer, done("IN PARIS {middle} in Paris")),
+  ])
+}
+
+test "ALL SKIP teaches nothing, and doesn't outlast its document" with scenarios {
+  expect_replies("zorb zorbb Zorb", "UNKNOWN 0 zorb", [
+    ("ALL LEARN", answer_expected),
+    ("ALL PICK 9", "ERROR no-such-suggestion"),
+    ("ALL SKIP", "UNKNOWN 5 zorbb\n"),
+    ("SKIP", done("zorb zorbb Zorb")),
+    ("REVIEW 15\nzorb zorbb Zorb", "UNKNOWN 0 zorb"),
+    ("SKIP\nSKIP", "UNKNOWN 5 zorbb\nUNKNOWN 11 Zorb"),
+  ])
+}
+
+test "UNDO takes back all that an answer settled" with scenarios {
+  expect_replies("teh wrod teh zq", "UNKNOWN 0 teh:", [
+    ("UNDO", nothing_to_undo),
+    ("ALL PICK 1", "UNKNOWN 4 wrod:"),
+    ("PICK 1", "UNKNOWN 13 zq\n"),
+    ("UNDO", "UNKNOWN 4 wrod:"),
+    ("UNDO", "UNKNOWN 0 teh:"),
+    ("SKIP", "UNKNOWN 4 wrod:"),
+    ("LEARN", "UNKNOWN 9 teh:"),
+    ("UNDO", nothing_to_undo),
+    ("PICK 1", "UNKNOWN 13 zq\n"),
+    ("SKIP", done("teh wrod the zq")),
+  ])
+}
+
+test "the limit counts the replacements that are further on" with scenarios {
+  expect_replies("zq teh {"zq ".repeat(2095)}", "UNKNOWN 0 zq\n", [
+    ("ALL EXACT {"x".repeat(4002)}", "ERROR too-large"),
+    ("UNDO", nothing_to_undo),
+    ("ALL EXACT {"x".repeat(4001)}", "UNKNOWN 3 teh:"),
+    ("EXACT {"x".repeat(416)}", "ERROR too-large"),
+    ("EXACT {"x".repeat(415)}", "DONE 8388608\n"),
+  ])
+}
+
+test "UNDO gives back the room that an ALL took" with scenarios {
+  expect_replies("zq teh {"zq ".repeat(2095)}", "UNKNOWN 0 zq\n", [
+    ("ALL EXACT {"x".repeat(4001)}", "UNKNOWN 3 teh:"),
+    ("ALL EXACT {"x".repeat(416)}", "ERROR too-large"),
+    ("UNDO\nSKIP", "UNKNOWN 0 zq\nUNKNOWN 3 teh:"),
+    ("ALL EXACT {"x".repeat(416)}", "UNKNOWN 7 zq\n"),
+  ])
+}

@@ -6,8 +6,11 @@ pub const max_line_size = 4096
 pub const max_document_size = 4 << 20
 pub const max_corrected_size = 2 * max_document_size
 
+// An answer that can be given for one occurrence of a word, or for all that are left.
+pub type Choice = pick(Int) | replace(Text) | exact(Text) | skip
+
 // What to do about the doubtful word.
-pub type Answer = pick(Int) | replace(Text) | exact(Text) | skip | learn | finish | undo
+pub type Answer = once(Choice) | all(Choice) | learn | finish | undo
 
 pub type Command =
   | dictionaries
@@ -55,19 +58,28 @@ fn read_document(edit connection: Connection, size_field: [u8]) -> List<u8> {
   document
 }
 
-fn parse_line(name: Str, argument: Str?) -> Command {
+fn parse_choice(line: Str) -> Choice? {
+  (name, argument) = line.cut(' ')
+  match (name.upper_ascii()[..], argument) {
+    ("PICK", some(digits)) => :pick(try digits.parse_digits(10))
+    ("REPLACE", some(text)) if not text.is_empty() => :replace(text)
+    ("EXACT", some(text)) => :exact(text)
+    ("SKIP", none) => :skip
+    else => none
+  }
+}
+
+fn parse_line(line: Str) -> Command {
+  (name, argument) = line.cut(' ')
   match (name.upper_ascii()[..], argument) {
     ("DICTIONARIES", none) => :dictionaries
     ("USE", some(chosen)) => :use(chosen)
-    ("PICK", some(digits)) => :answer(:pick(digits.parse_digits(10) else return :unknown))
-    ("REPLACE", some(text)) if not text.is_empty() => :answer(:replace(text))
-    ("EXACT", some(text)) => :answer(:exact(text))
-    ("SKIP", none) => :answer(:skip)
+    ("ALL", some(rest)) => :answer(:all(parse_choice(rest) else return :unknown))
     ("LEARN", none) => :answer(:learn)
     ("FINISH", none) => :answer(:finish)
     ("UNDO", none) => :answer(:undo)
     ("QUIT", none) => :quit
-    else => :unknown
+    else => :answer(:once(parse_choice(line) else return :unknown))
   }
 }
 
@@ -89,8 +101,7 @@ pub fn read_command(edit connection: Connection) -> Command {
     return :review(read_document(edit connection, rest else fail Goodbye.bad_size))
   }
 
-  (name, argument) = (line.utf8() else return :unknown).cut(' ')
-  parse_line(name, argument)
+  parse_line(line.utf8() else return :unknown)
 }
 
 pub data Question { doubt: Doubt, suggestions: List<Text> }

@@ -6,10 +6,11 @@ import server/listener { Connection, EndReason }
 import ./catalog { Catalog }
 import ./checker { Checker, Doubt }
 import ./dictionary { Dictionary }
-import ./draft { Draft, Passage }
+import ./draft { Draft, Passage, Settlement }
 import ./learned { Learned }
 import ./prose
-import ./protocol { Answer, Goodbye, Question, Refusal }
+import ./protocol { Answer, Choice, Goodbye, Question, Refusal }
+import ./repeats { Rule }
 import ./suggest
 import ./words { Word }
 import ./writing
@@ -36,7 +37,7 @@ fn refuse(edit connection: Connection, refusal: Refusal) { connection.send(refus
 
 // Whether LEARN was carried out for this word, or for another way of writing it.
 spec fn was_taught(word: Str) -> Bool {
-  any carry_out(answer, question, _, _) returned _ {
+  any carry_out(answer, question, _, _, _) returned _ {
     answer is :learn and learned.key_of(question.doubt.word) == learned.key_of(word)
   }
 }
@@ -151,7 +152,7 @@ fn await_text(draft: Draft) -> List<u8> {
 // after that where the last answer left the draft.
 spec fn is_due_at(from: Size) -> Bool {
   (ask never called and from == 0)
-    or (last ask(_, _, answered, _) returned :go_on and from == answered.position)
+    or (last ask(_, _, answered, _, _) returned :go_on and from == answered.position)
 }
 
 // Asks about each doubtful word in turn, and then sends the document back.
@@ -164,37 +165,37 @@ fn review(
   // What's sent back is a draft of the document, which only the caller's answers have changed.
   claim before Draft.new(original, text) { original == document and text == prose.of(document) }
   claim Draft.new.calls.size <= 1
-  claim before carry_out(answer, _, _, _) { last read_answer returned answer }
+  claim before carry_out(answer, _, _, _, _) { last read_answer returned answer }
   claim never uses Draft.replace except [carry_out]
   claim before protocol.send_document(_, corrected) { last await_text returned corrected }
 
   // It's sent once, after the last question.
   claim if succeeds { protocol.send_document.calls.size == 1 }
-  claim before ask(_, _, _, _) { protocol.send_document never called }
+  claim before ask(_, _, _, _, _) { protocol.send_document never called }
 
   // Each question is about the next unknown word of the prose, and none of its suggestions has one.
-  claim before ask(_, question, _, known) {
+  claim before ask(_, question, _, known, _) {
     spec checker = Checker { dictionary, taught: known }
     any from: Size {
       is_due_at(from) and is_about_first(question, checker.unknown_words(prose.of(document), from))
     }
   }
 
-  claim before ask(_, question, _, known) {
+  claim before ask(_, question, _, known, _) {
     every suggestion in question.suggestions {
       Checker { dictionary, taught: known }.unknown_words(suggestion, 0).is_empty()
     }
   }
 
   // They follow the word's capitalization.
-  claim before ask(_, question, _, _) {
+  claim before ask(_, question, _, _, _) {
     every suggestion in question.suggestions {
       suggest.is_written_like(question.doubt.word, suggestion)
     }
   }
 
   // Its offsets hold the word that it shows, in the document as that was sent.
-  claim before ask(_, question, draft, _) {
+  claim before ask(_, question, draft, _, _) {
     draft.original == document
       and draft.position <= question.doubt.start
       and question.doubt.end() <= document.size
@@ -211,7 +212,7 @@ fn review(
   }
 
   // No question is about a word that was learned, in this review or before it.
-  claim before ask(_, question, _, _) {
+  claim before ask(_, question, _, _, _) {
     not (old taught).has(question.doubt.word) and not was_taught(question.doubt.word)
   }
 
@@ -224,7 +225,7 @@ fn review(
     invariant has_learned_since(old taught, taught)
 
     question = await_question(Checker { dictionary, taught }, edit draft) else break
-    if ask(edit connection, question, edit draft, edit taught) is :stop { break }
+    if ask(edit connection, question, edit draft, edit taught, dictionary) is :stop { break }
   }
 
   protocol.send_document(edit connection, await_text(draft))
@@ -238,6 +239,7 @@ fn ask(
   question: Question,
   edit draft: Draft,
   edit taught: Learned,
+  dictionary: Dictionary,
 ) -> Next {
   // The caller is sent this question first, and then nothing but refusals.
   claim before Connection.send(_, bytes) {
@@ -249,7 +251,10 @@ fn ask(
   }
 
   // An answer is applied to the question that was sent, and only FINISH stops the review.
-  claim before carry_out(_, answered, _, _) { answered == question and Connection.send returned _ }
+  claim before carry_out(_, answered, _, _, _) {
+    answered == question and Connection.send returned _
+  }
+
   claim if succeeds { carry_out returned _ }
   claim if succeeds { (result is :stop) == last read_answer returned :finish }
 
@@ -264,7 +269,7 @@ fn ask(
     invariant identical(taught, old taught) and not carry_out returned _
 
     answer = read_answer(edit connection)
-    return carry_out(answer, question, edit draft, edit taught) catch refusal {
+    return carry_out(answer, question, edit draft, edit taught, dictionary) catch Refusal(refusal) {
       refuse(edit connection, refusal)
       continue
     }
@@ -286,40 +291,58 @@ fn read_answer(edit connection: Connection) -> Answer {
   }
 }
 
+// Whether the choice asks for `replacement` in place of the word that was shown.
+spec fn asks_for(choice: Choice, question: Question, replacement: [u8]) -> Bool {
+  match choice {
+    :pick(number) => 1 <= number <= question.suggestions.size
+      and replacement == question.suggestions[number - 1].bytes
+    :replace(text) => replacement == writing.adapt_typed(text, question.doubt.word).bytes
+    :exact(text) => replacement == text.bytes
+    :skip => replacement == question.doubt.word.bytes
+  }
+}
+
 // Whether the replacement would take the document past the 8 MiB that README.md allows.
 spec fn is_too_much(draft: Draft, doubt: Doubt, replacement: Str) -> Bool {
   draft.text().size - doubt.word.size + replacement.size > 8 << 20
 }
 
-fn carry_out(answer: Answer, question: Question, edit draft: Draft, edit taught: Learned) -> Next {
-  // Only an answer that asks for it changes the document, and then just in the word's place.
-  claim if fails or answer is :skip | :learn | :finish { draft.text() == (old draft).text() }
+fn carry_out(
+  answer: Answer,
+  question: Question,
+  edit draft: Draft,
+  edit taught: Learned,
+  dictionary: Dictionary,
+) -> Next {
+  // Only an answer that asks for it changes the document, and without ALL, just in the word's
+  // place.
+  claim if fails or answer is :once(:skip) | :learn | :finish { draft.text() == (old draft).text() }
   claim Draft.replace.calls.size <= 1
   claim before Draft.replace(changed, end, replacement) {
     changed.position == question.doubt.start and end == question.doubt.end() and match answer {
-      :pick(number) => 1 <= number <= question.suggestions.size
-        and replacement == question.suggestions[number - 1].bytes
-      :replace(text) => replacement == writing.adapt_typed(text, question.doubt.word).bytes
-      :exact(text) => replacement == text.bytes
-      :skip | :learn => replacement == changed.original[changed.position..end]
+      :once(choice) | :all(choice) => asks_for(choice, question, replacement)
+      :learn => replacement == question.doubt.word.bytes
       :finish | :undo => false
     }
   }
 
-  // An answer that asks for a change gets one, unless it's refused.
-  claim if succeeds and answer is :pick(_) | :replace(_) | :exact(_) { Draft.replace returned _ }
+  claim before Draft.settle(_, _) { answer is :all(_) }
 
-  // It's refused only for a suggestion that isn't there, or for want of room.
+  // An answer that asks for a change gets one, unless it's refused.
+  claim if succeeds and answer is :once(_) | :all(_) { Draft.replace returned _ }
+
+  // It's refused only for a suggestion or an answer that isn't there, or for want of room.
   claim if fails {
     match answer {
-      :pick(number) => not 1 <= number <= question.suggestions.size
+      :once(:pick(number)) => not 1 <= number <= question.suggestions.size
         or is_too_much(draft, question.doubt, question.suggestions[number - 1])
-      :replace(text) =>
+      :once(:replace(text)) =>
         is_too_much(draft, question.doubt, writing.adapt_typed(text, question.doubt.word))
-      :exact(text) => is_too_much(draft, question.doubt, text)
+      :once(:exact(text)) => is_too_much(draft, question.doubt, text)
+      :all(_) => true
       :learn => taught.total_size + question.doubt.word.size > 256 << 10
       :undo => not draft.can_undo()
-      :skip | :finish => false
+      :once(:skip) | :finish => false
     }
   }
 
@@ -336,13 +359,9 @@ fn carry_out(answer: Answer, question: Question, edit draft: Draft, edit taught:
 
   doubt = question.doubt
   match answer {
-    :pick(number) => {
-      if not 1 <= number <= question.suggestions.size { fail Refusal.no_such_suggestion }
-      correct(edit draft, doubt, question.suggestions[number - 1])
-    }
-    :replace(text) => correct(edit draft, doubt, writing.adapt_typed(text, doubt.word))
-    :exact(text) => correct(edit draft, doubt, text)
-    :skip => draft.keep(doubt.end())
+    :once(:skip) => draft.keep(doubt.end())
+    :once(choice) => correct(edit draft, doubt, replacement_for(choice, question))
+    :all(choice) => correct_all(edit draft, Checker { dictionary, taught }, question, choice)
     :learn => {
       if not taught.add(doubt.word) { fail Refusal.learned_full }
       draft.keep(doubt.end())
@@ -358,12 +377,46 @@ fn carry_out(answer: Answer, question: Question, edit draft: Draft, edit taught:
   :go_on
 }
 
-fn correct(edit draft: Draft, doubt: Doubt, replacement: Str) {
-  if draft.size - doubt.word.size + replacement.size > protocol.max_corrected_size {
+fn picked(question: Question, number: Int) -> Text {
+  if not 1 <= number <= question.suggestions.size { fail Refusal.no_such_suggestion }
+  question.suggestions[number - 1]
+}
+
+fn replacement_for(choice: Choice, question: Question) -> Text {
+  match choice {
+    :pick(number) => picked(question, number)
+    :replace(text) => writing.adapt_typed(text, question.doubt.word)
+    :exact(text) => text
+    :skip => question.doubt.word
+  }
+}
+
+// `later_growth` is what the same answer is about to add further on.
+fn correct(edit draft: Draft, doubt: Doubt, replacement: Str, later_growth: Int = 0) {
+  if draft.size - doubt.word.size + replacement.size + later_growth > protocol.max_corrected_size {
     fail Refusal.too_large
   }
 
   draft.replace(doubt.end(), replacement)
+}
+
+fn correct_all(edit draft: Draft, checker: Checker, question: Question, choice: Choice) {
+  doubt = question.doubt
+  replacement = replacement_for(choice, question)
+  found = in_background(() => {
+    rule: Rule = match choice {
+      :pick(_) => :pick(suggest.source_of(checker, doubt.word, replacement))
+      :replace(text) => :replace(text)
+      :exact(text) => :exact(text)
+      :skip => :skip
+    }
+
+    repeats.settlement(draft, checker, doubt, rule)
+  })
+
+  later = found else fail Refusal.too_large
+  correct(edit draft, doubt, replacement, later.growth)
+  draft.settle(later)
 }
 
 // The listener calls this when a connection ends, unless handle_connection returned normally.
