@@ -1,5 +1,6 @@
 // Compares generated sessions with a plain model. The documents are put together from pieces whose
 // meaning is known, so the model needs no scanner and calls nothing of the server's.
+import random
 import server/scenarios { write_bytes }
 import ./main
 
@@ -13,6 +14,11 @@ type Piece =
   | capitalized_typo
   | shouted_typo
   | accented
+  | proper_name
+  | lower_name
+  | joined
+  | lower_joined
+  | shouted_joined
   | url
   | mail
   | inline_code
@@ -29,6 +35,11 @@ fn Piece.describe(self) -> (List<u8>, Meaning) {
     :capitalized_typo => ("Lokc", :doubtful("lokc", "Lock", "Dog"))
     :shouted_typo => ("LOKC", :doubtful("lokc", "LOCK", "DOG"))
     :accented => ("Éé’é", :doubtful("éé’é", none, "Dog"))
+    :proper_name => ("Paris", :fine)
+    :lower_name => ("paris", :doubtful("paris", "Paris", "dog"))
+    :joined => ("inParis", :doubtful("inparis", "in Paris", "dog"))
+    :lower_joined => ("inparis", :doubtful("inparis", none, "dog"))
+    :shouted_joined => ("INPARIS", :doubtful("inparis", "IN PARIS", "DOG"))
     :url => ("<http://lokc/sheeps>", :fine)
     :mail => ("lokc@sheeps.org", :fine)
     :inline_code => ("`lokc sheeps`", :fine)
@@ -45,38 +56,98 @@ table Gap   | text: Str {
   dash      | " — "
 }
 
-type Action = pick | replace | exact | skip | learn | finish
-type Step { piece: Piece, gap: Gap, action: Action }
+type Action = pick | replace | exact | skip | undo | learn | finish
+
+// A review's nth step gives the document's nth piece, and the caller's nth answer.
+type Step { piece: Piece, gap: Gap, action: Action, is_for_all: Bool }
+
+const nothing_to_undo = "ERROR nothing-to-undo this review has no answer that can be taken back\n"
 
 // Everything that the caller sends, and everything but the suggestions that it should be told.
 type Script { sent: List<u8> = [], expected: List<u8> = [], learned: List<Text> = [] }
 
+// A piece in its document. `settled` is what an answer has put there.
+type Place {
+  offset: Int,
+  original: List<u8>,
+  meaning: Meaning,
+  gap: Gap,
+  settled: List<u8>? = none,
+}
+
+fn Place.outcome(self, action: Action, learned: [Text]) -> List<u8>? {
+  :doubtful(_, suggestion, typed) = @meaning else return none
+  match action {
+    // Only then does it pass.
+    :pick if @original == "inparis" and learned.has("paris") => "in paris"
+    :pick => copy (try suggestion).bytes
+    :replace => copy typed.bytes
+    :exact => copy "`é".bytes
+    else => @original
+  }
+}
+
+fn Place.open_key(self, learned: [Text]) -> Text? {
+  :doubtful(key, _, _) = @meaning else return none
+  if @settled is none and not learned.has(key) { key } else { none }
+}
+
+table command(action: Action) -> Str {
+  :pick    => "PICK 1"
+  :replace => "REPLACE dog"
+  :exact   => "EXACT `é"
+  :skip    => "SKIP"
+  :undo    => "UNDO"
+  :learn   => "LEARN"
+  :finish  => "FINISH"
+}
+
 fn Script.add_review(edit self, steps: [Step]) {
-  var document = List<u8>(), corrected = List<u8>(), answers = "", is_finished = false
+  var document = List<u8>(), places = List<Place>()
   for step in steps {
     (original, meaning) = step.piece.describe()
-    var text = copy original
-    if meaning is :doubtful(key, suggestion, typed) and not is_finished and not @learned.has(key) {
-      @expected.extend(concat(["UNKNOWN {document.size} ", original, "\n"]))
-      (answer, replacement): (Str, Text?) = match step.action {
-        :pick if suggestion is not none => ("PICK 1", suggestion)
-        :replace => ("REPLACE dog", typed)
-        :exact => ("EXACT `é", "`é")
-        :pick | :skip => ("SKIP", none)
-        :learn => ("LEARN", none)
-        :finish => ("FINISH", none)
-      }
-
-      answers.add("{answer}\n")
-      if replacement is some(new) { text = copy new.bytes }
-      if step.action is :learn { @learned.push(key) }
-      is_finished = step.action is :finish
-    }
-
+    places.push(Place { offset: document.size, original, meaning, gap: step.gap })
     document.extend(concat([original, step.gap.text]))
-    corrected.extend(concat([text, step.gap.text]))
   }
 
+  var past = List<List<Place>>(), answers = "", turn = 0
+  while places.find_where(place => place.open_key(@learned) is not none) is some(at) {
+    asked = places[at]
+    key = asked.open_key(@learned) else panic("it's open")
+    @expected.extend(concat(["UNKNOWN {asked.offset} ", asked.original, "\n"]))
+    while past.is_empty() and steps.get(turn)?.action is some(:undo) {
+      answers.add("UNDO\n")
+      @expected.extend(nothing_to_undo)
+      turn += 1
+    }
+
+    var action = steps.get(turn)?.action else Action.replace
+    is_for_all = steps.get(turn)?.is_for_all else false
+    turn += 1
+    if asked.outcome(action, @learned) is none { action = :skip }
+    match action {
+      :pick | :replace | :exact | :skip => {
+        if is_for_all { answers.add("ALL ") }
+        past.push(places)
+        for i in at..if is_for_all { places.size } else { at + 1 } {
+          if places[i].open_key(@learned) == key {
+            places[i].settled = places[i].outcome(action, @learned)
+          }
+        }
+      }
+      :undo => places = past.pop() else panic("that one was refused")
+      :learn => {
+        @learned.push(key)
+        past.clear()
+      }
+      :finish => {}
+    }
+
+    answers.add("{command(action)}\n")
+    if action is :finish { break }
+  }
+
+  corrected = places.flat_map(place => concat([place.settled else place.original, place.gap.text]))
   @sent.extend(concat(["REVIEW {document.size}\n", document, "\n", answers]))
   @expected.extend(concat(["DONE {corrected.size}\n", corrected, "\n"]))
 }
@@ -87,7 +158,7 @@ fn without_suggestions(received: [u8]) -> List<u8> {
     .join("\n")
 }
 
-test "a session agrees with the model" (first: List<Step>, second: List<Step>) with scenarios {
+fn expect_agreement(first: [Step], second: [Step]) {
   var script = Script { sent: "USE en\n", expected: "READY spelling 1\nOK\n" }
   script.add_review(first)
   script.add_review(second)
@@ -96,10 +167,35 @@ test "a session agrees with the model" (first: List<Step>, second: List<Step>) w
     settings: ["--listen", "127.0.0.1:8090", "--dictionaries", "words"],
     files: [
       ("words/en.aff", "PFX U Y 1\nPFX U 0 un\nSFX S Y 1\nSFX S 0 s".bytes),
-      ("words/en.dic", "2\nlock/US\nsheep".bytes),
+      ("words/en.dic", "4\nlock/US\nsheep\nin\nParis".bytes),
     ],
     scene: () => {
       expect without_suggestions(write_bytes("ann", script.sent, 1s).bytes()) == script.expected
     },
   )
+}
+
+test "a session agrees with the model" (first: List<Step>, second: List<Step>) with scenarios {
+  expect_agreement(first, second)
+}
+
+// Most generated reviews are short, or soon finished. These repeat words, and undo several answers.
+fn long_review(edit rng: random.Rng) -> List<Step> {
+  List.filled_by(60, _ => Step {
+    piece: Piece.all[rng.below(Piece.all.size)],
+    gap: Gap.all[rng.below(Gap.all.size)],
+    action: match rng.below(40) {
+      0 => :finish
+      1..=2 => :learn
+      3..=19 => :undo
+      else => [Action.pick, :replace, :exact, :skip][rng.below(4)]
+    },
+    is_for_all: rng.below(2) == 0,
+  })
+}
+
+test "a long session agrees with the model" (seed: u64) with scenarios {
+  var rng = random.new(seed)
+  first = long_review(edit rng)
+  expect_agreement(first, long_review(edit rng))
 }
