@@ -538,3 +538,13 @@ test "UNDO gives back the room that an ALL took" with scenarios {
     ("ALL EXACT {"x".repeat(416)}", "UNKNOWN 7 zq\n"),
   ])
 }
+
+test "an ALL fits a full document if it shrinks one place as much as it grows another"
+    with scenarios {
+  expect_replies("zq teh \u{e9}\u{e9} e\u{301}e\u{301} {"zq ".repeat(2095)}", "UNKNOWN 0 zq\n", [
+    ("ALL EXACT {"x".repeat(4001)}", "UNKNOWN 3 teh:"),
+    ("EXACT {"x".repeat(403)}", "UNKNOWN 7 "),
+    ("EXACT 12345", "ERROR too-large"),
+    ("ALL EXACT 12345", "DONE 8388608\n"),
+  ])
+}

@@ -77,10 +77,7 @@ fn largest_word(edit caller: Connection, word: Str) {
 
 // A session that has learned a word also looks each unknown word up among its own.
 fn largest_word_after_learning(edit caller: Connection, word: Str) {
-  send_document(edit caller, "cc")
-  expect_line(edit caller, "UNKNOWN 0 cc")
-  caller.send("LEARN\n")
-  expect_document(edit caller, "cc")
+  teach(edit caller, "cc")
   largest_word(edit caller, word)
 }
 
@@ -110,6 +107,20 @@ fn largest_correction(edit caller: Connection) {
   expect_document(edit caller, "{long} ".repeat(2096) + "c ".repeat(4))
 }
 
+fn long_way_back(edit caller: Connection) {
+  document = "c ".repeat(2001)
+  send_document(edit caller, document)
+  expect_line(edit caller, "UNKNOWN 0 c")
+  for n in 1..=2000 {
+    expect_quick_reply(edit caller, "EXACT cat", "UNKNOWN {2 * n} c")
+  }
+
+  for n in reverse 0..2000 { expect_quick_reply(edit caller, "UNDO", "UNKNOWN {2 * n} c") }
+  caller.send("UNDO\nFINISH\n")
+  expect_line(edit caller, "ERROR nothing-to-undo")
+  expect_document(edit caller, document)
+}
+
 // Fills the quota with 2,048 words that all look alike, which is the most work for suggestions.
 fn most_learned(edit caller: Connection) {
   taught = List.filled_by(2049, n => n.to_radix(2, 128).replace("0", "c").replace("1", "d"))
@@ -124,6 +135,53 @@ fn most_learned(edit caller: Connection) {
   expect_document(edit caller, taught.join(" "))
   send_document(edit caller, taught[..2048].join(" "))
   expect_document(edit caller, taught[..2048].join(" "))
+}
+
+fn expect_quick_reply(edit caller: Connection, command: Str, start: Str) {
+  started = Clock.monotonic()
+  caller.send("{command}\n")
+  expect_line(edit caller, start)
+
+  // It should take about a second at most. The rest is room for a slow or busy machine.
+  if Clock.monotonic() - started > 5s { panic("the reply to {command.first_bytes(20)} was slow") }
+}
+
+// `body` is one unknown word over and over, and `picked` is what its first suggestion makes of
+// that.
+fn most_repeated(edit caller: Connection, body: Str, picked: Str) {
+  send_document(edit caller, "{body}Ctas")
+  expect_line(edit caller, "UNKNOWN 0 ")
+  expect_quick_reply(edit caller, "ALL REPLACE {"é".repeat(2000)}", "ERROR too-large")
+  for answer in ["ALL SKIP", "ALL EXACT ", "ALL REPLACE é"] {
+    expect_quick_reply(edit caller, answer, "UNKNOWN {body.size} Ctas")
+    expect_quick_reply(edit caller, "UNDO", "UNKNOWN 0 ")
+  }
+
+  expect_quick_reply(edit caller, "ALL PICK 1", "UNKNOWN {body.size} Ctas")
+  caller.send("ALL PICK 1\n")
+  expect_document(edit caller, "{picked}Cats")
+}
+
+fn teach(edit caller: Connection, word: Str) {
+  send_document(edit caller, word)
+  expect_line(edit caller, "UNKNOWN 0 {word}")
+  caller.send("LEARN\n")
+  expect_document(edit caller, word)
+}
+
+fn most_occurrences(edit caller: Connection) {
+  count = (max_document_size - 4) / 2
+  teach(edit caller, "z")
+  most_repeated(edit caller, "c ".repeat(count), "z ".repeat(count))
+}
+
+// Two learned words that have run together, with different capitals each time.
+fn most_spellings(edit caller: Connection) {
+  halves = List.filled_by(512, n => n.to_radix(2, 9).replace("0", "ж").replace("1", "Ж"))
+  phrases = List.filled_by((max_document_size - 4) / 37, n => "{halves[n / 512]} {halves[n % 512]}")
+  body = phrases.map(phrase => phrase.replace(" ", "")).join(" ")
+  teach(edit caller, halves[0])
+  most_repeated(edit caller, "{body} ", "{phrases.join(" ")} ")
 }
 
 fn short_review(edit caller: Connection, number: Int) {
@@ -213,6 +271,9 @@ fn main() {
 
   with_session(port, "the largest correction", caller => largest_correction(edit caller))
   with_session(port, "the most learned", caller => most_learned(edit caller))
+  with_session(port, "the most occurrences", caller => most_occurrences(edit caller))
+  with_session(port, "the most spellings", caller => most_spellings(edit caller))
+  with_session(port, "a long way back", caller => long_way_back(edit caller))
   _ = tasks.map_index(50, n => with_session(port, "", caller => short_review(edit caller, n)))
   if exec.stop(server, :term, 10s) is not :exited(0) { panic("the server didn't stop cleanly") }
 }
