@@ -2,11 +2,20 @@
 import ./checker { Checker, Doubt }
 import ./words { Word }
 
+part proofs/draft
+
 // What takes the place of each spelling. A word that's to be left alone replaces itself.
 pub type Replacements = Map<Text, Text>
 
 // How far a draft had got before an answer. It's kept small, since there may be two million.
-data Mark { position: u32, done_size: u32, settled_count: u32, size: u32 }
+data Mark {
+  position: u32,
+  done_size: u32,
+  settled_count: u32,
+  size: u32,
+  done: ProofOnly<List<u8>>,
+  settled: ProofOnly<Replacements>,
+}
 
 // The text so far is `done`, followed by what's left of the original from `position` on, with its
 // `settled` spellings replaced. They're only written out as the draft reaches them, so a word that
@@ -22,9 +31,31 @@ pub type Draft {
 }
   claim @position <= @original.size and @prose.size == @original.size
   claim @size == @text().size
+  claim every at, byte in @prose { byte == @original[at] or byte == ' ' }
+
+  // What the draft had at each mark is still there, at the start of what it has now.
+  claim every mark in @marks {
+    mark.position <= @original.size
+      and mark.done_size <= @done.size
+      and mark.settled_count <= @settled.size
+      and mark.done == @done[..mark.done_size]
+      and mark.settled.entry_list() == @settled.entry_list()[..mark.settled_count]
+      and mark.size
+        == mark.done_size + rewritten(@original, @prose, mark.settled, mark.position).size
+  }
+
+  claim every j in 0..@marks.size {
+    every i in 0..j {
+      @marks[i].done_size <= @marks[j].done_size
+        and @marks[i].settled_count <= @marks[j].settled_count
+    }
+  }
 
 // The original from `at` on, with a replacement for each word of its prose that has one.
 pub spec fn rewritten(original: [u8], prose: [u8], replacements: Replacements, at: Size) -> [u8] {
+  opaque
+
+  require original.size <= 1 << 48
   decreases original.size - at
 
   if at >= original.size { return [] }
@@ -50,26 +81,87 @@ pub spec fn Draft.open_words(self, checker: Checker, at: Size) -> [Word] {
   checker.unknown_words(@prose, at).filter(word => not @settled.has(word.text))
 }
 
+// Whether the original's bytes from here to `end` come next in the text, unchanged.
+pub spec fn Draft.is_open_to(self, end: Int) -> Bool {
+  @position <= end <= @original.size
+    and @text_from(@position) == @original[@position..end] + @text_from(end)
+}
+
+pub spec fn Draft.stands_at(self, doubt: Doubt) -> Bool {
+  opaque
+  @position == doubt.start
+    and @is_open_to(doubt.end())
+    and @original[doubt.start..doubt.end()] == doubt.word.bytes
+}
+
+// Whether `earlier` is the draft as it was just before the latest answer that still stands.
+pub spec fn Draft.follows(self, earlier: Draft) -> Bool {
+  opaque
+  mark = @marks.last() else return false
+  earlier.original == @original
+    and earlier.prose == @prose
+    and earlier.position == mark.position
+    and earlier.size == mark.size
+    and earlier.done == mark.done
+    and earlier.settled.entry_list() == mark.settled.entry_list()
+    and identical(earlier.marks, @marks[..@marks.size - 1])
+}
+
+pub spec fn Draft.has_history_of(self, other: Draft) -> Bool {
+  @original == other.original and @prose == other.prose and identical(@marks, other.marks)
+}
+
 pub fn Draft.new(original: [u8], prose: [u8]) -> Draft {
   require prose.size == original.size
+  proved require every at, byte in prose { byte == original[at] or byte == ' ' }
   claim result.text() == original and result.original == original and result.position == 0
+  claim result.prose == prose and result.settled.is_empty() and not result.can_undo()
 
+  proof unchanged(original, prose, Map(), 0)
   Draft { original, prose, size: original.size }
 }
 
 // The next part of a draft's text. It runs to the start of `doubt`, or else to the end.
 pub data Passage { text: List<u8>, doubt: Doubt? }
 
+pub spec fn Draft.leads_with(self, passage: Passage) -> Bool {
+  doubt = passage.doubt else return @text_from(@position) == passage.text
+  @position <= doubt.start
+    and doubt.end() <= @original.size
+    and @original[doubt.start..doubt.end()] == doubt.word.bytes
+    and @text_from(@position) == passage.text + @text_from(doubt.start)
+    and @text_from(doubt.start) == doubt.word.bytes + @text_from(doubt.end())
+}
+
 // Reads on to the first word that's neither settled nor accepted, or with no checker, to the end.
 pub fn Draft.next_passage(self, checker: Checker?) -> Passage {
+  claim @leads_with(result)
+  claim match checker {
+    some(known) => match result.doubt {
+      some(doubt) => @open_words(known, @position).first()
+          == Word { start: doubt.start, text: doubt.word }
+        and not known.taught.has(doubt.word)
+        and not known.dictionary.accepts(doubt.word)
+      none => @open_words(known, @position).is_empty()
+    }
+    none => result.doubt is none
+  }
+
   var text = List<u8>(), copied = @position, at = @position
   while words.next_word(@prose, at) is some(word) {
+    invariant @position <= copied <= at <= @original.size
+    invariant @text_from(@position) == text + @original[copied..at] + @text_from(at)
+    invariant if checker is some(known) { @open_words(known, at) == @open_words(known, @position) }
+
+    proof next_is(@original, @prose, @settled, at, word)
+    proof next_is(@original, @prose, @settled, word.start, word)
     if @settled.get(word.text) is some(replacement) {
       text.extend(@original[copied..word.start])
       text.extend(replacement)
       copied = word.end()
     } else if checker is some(known) and not known.accepts(word.text) {
       text.extend(@original[copied..word.start])
+      prove @original[word.start..word.end()] == word.text.bytes
       return Passage { text, doubt: Doubt { start: word.start, word: word.text } }
     }
 
@@ -81,6 +173,11 @@ pub fn Draft.next_passage(self, checker: Checker?) -> Passage {
 }
 
 pub fn Draft.advance(edit self, passage: Passage) {
+  proved require @leads_with(passage)
+  claim @text() == (old self).text()
+  claim @has_history_of(old self) and identical(@settled, old @settled)
+  claim if passage.doubt is some(doubt) { @stands_at(doubt) }
+
   @done.extend(passage.text)
   @position = passage.doubt?.start else @original.size
 }
@@ -88,18 +185,28 @@ pub fn Draft.advance(edit self, passage: Passage) {
 // Replaces the original's bytes from here to `end`, as an answer that can be taken back.
 pub fn Draft.replace(edit self, end: Size, replacement: [u8]) {
   require @position <= end <= @original.size
-  claim @original == old @original and @position == end
+  proved require @is_open_to(end)
+  claim @follows(old self) and @position == end and identical(@settled, old @settled)
 
   // Those bytes give way to the replacement, and every byte before and after them stays.
   spec later = (old self).text_from(end)
   claim (old self).text() == old @done + @original[old @position..end] + later
   claim @text() == old @done + replacement + later
 
+  @answer(end, replacement)
+}
+
+// Marks where the draft is, so that the answer can be taken back, and then moves it on.
+fn Draft.answer(edit self, end: Size, replacement: [u8]) {
+  proved require @is_open_to(end)
+
   @marks.push(Mark {
     position: u32(@position),
     done_size: u32(@done.size),
     settled_count: u32(@settled.size),
     size: u32(@size),
+    done: proof_only(@done),
+    settled: proof_only(@settled),
   })
 
   @size += replacement.size - (end - @position)
@@ -110,18 +217,33 @@ pub fn Draft.replace(edit self, end: Size, replacement: [u8]) {
 // Moves on to `end` with no change. That's an answer too, so it can be taken back.
 pub fn Draft.keep(edit self, end: Size) {
   require @position <= end <= @original.size
-  claim @original == old @original and @position == end
+  proved require @is_open_to(end)
+  claim @follows(old self) and @position == end and identical(@settled, old @settled)
   claim @text() == (old self).text()
 
-  @replace(end, @original[@position..end])
+  @answer(end, @original[@position..end])
 }
 
 // Replacements for spellings that aren't settled yet, and how many bytes they'd add to the text.
 pub data Settlement { replacements: Replacements = Map(), growth: Int = 0 }
 
+pub spec fn growth_of(replacements: Replacements, later: [Word]) -> Int {
+  later.sum(word => if replacements.get(word.text) is some(text) {
+    text.size - word.text.size
+  } else {
+    0
+  })
+}
+
 pub fn settlement_of(take replacements: Replacements, prose: [u8], from: Size) -> Settlement {
+  claim identical(result.replacements, old replacements)
+  claim result.growth == growth_of(result.replacements, words.words_from(prose, from))
+
   var growth = 0, at = from
   while words.next_word(prose, at) is some(word) {
+    invariant growth + growth_of(replacements, words.words_from(prose, at))
+      == growth_of(replacements, words.words_from(prose, from))
+
     if replacements.get(word.text) is some(text) { growth += text.size - word.text.size }
     at = word.end()
   }
@@ -129,10 +251,49 @@ pub fn settlement_of(take replacements: Replacements, prose: [u8], from: Size) -
   Settlement { replacements, growth }
 }
 
+pub spec fn Draft.can_settle(self, settlement: Settlement, from: Size) -> Bool {
+  settlement.growth == growth_of(settlement.replacements, words.words_from(@prose, from))
+    and every spelling, _ in settlement.replacements { not @settled.has(spelling) }
+}
+
 // Settles those spellings from here on, as part of the latest answer.
 pub fn Draft.settle(edit self, settlement: Settlement) {
-  for spelling, replacement in settlement.replacements { @settled[spelling] = replacement }
+  proved require @can_settle(settlement, @position)
+  claim @has_history_of(old self) and @position == old @position and @done == old @done
+  claim every word: Text {
+    @settled.get(word) == (settlement.replacements.get(word) else (old @settled).get(word))
+  }
+
+  spec earlier = @settled
+  add_all(edit @settled, settlement.replacements)
+  proof grows_by(@original, @prose, earlier, settlement.replacements, @settled, @position)
   @size += settlement.growth
+}
+
+fn add_all(edit settled: Replacements, added: Replacements) {
+  proved require every spelling, _ in added { not settled.has(spelling) }
+  claim settled.entry_list() == (old settled).entry_list() + added.entry_list()
+  claim every word: Text {
+    settled.get(word) == (added.get(word) else (old settled).get(word))
+  }
+
+  for i in 0..added.size {
+    invariant settled.entry_list() == (old settled).entry_list() + added.entry_list()[..i]
+
+    settled[added.key_at(i)] = added.value_at(i)
+  }
+}
+
+fn keep_oldest(edit settled: Replacements, count: Size) {
+  require count <= settled.size
+  claim settled.entry_list() == (old settled).entry_list()[..count]
+
+  while settled.size > count {
+    invariant count <= settled.size <= (old settled).size
+    invariant settled.entry_list() == (old settled).entry_list()[..settled.size]
+
+    settled.swap_remove(settled.key_at(settled.size - 1))
+  }
 }
 
 pub fn Draft.can_undo(self) -> Bool { not @marks.is_empty() }
@@ -140,22 +301,29 @@ pub fn Draft.can_undo(self) -> Bool { not @marks.is_empty() }
 // Takes back the latest answer that still stands, with all that it settled.
 pub fn Draft.undo(edit self) {
   require @can_undo()
+  claim (old self).follows(self)
 
   mark = @marks.remove(@marks.size - 1)
-  while @settled.size > mark.settled_count {
-    @settled.swap_remove(@settled.key_at(@settled.size - 1))
-  }
-
+  keep_oldest(edit @settled, mark.settled_count)
+  proof same_entries(@original, @prose, @settled, mark.settled, mark.position)
   @done.truncate(mark.done_size)
   @position = mark.position
   @size = mark.size
 }
 
 // After this, none of the answers so far can be taken back.
-pub fn Draft.make_final(edit self) { @marks.clear() }
+pub fn Draft.make_final(edit self) {
+  claim not @can_undo()
+
+  @marks.clear()
+}
 
 pub fn Draft.finish(self) -> List<u8> {
   claim result == @text()
+
+  prove if @settled.is_empty() { @text_from(@position) == @original[@position..] } by {
+    unchanged(@original, @prose, @settled, @position)
+  }
 
   if @settled.is_empty() { return @done + @original[@position..] }
   @done + @next_passage(none).text

@@ -27,7 +27,16 @@ pub fn Learned.new() -> Learned {
 // Lowering it first joins capitals that share a small letter, such as "İ" and "I".
 pub fn key_of(word: Str) -> Text { writing.shout(unicode.lower_simple(writing.normalize(word))) }
 
-pub fn Learned.has(self, word: Str) -> Bool { not @keys.is_empty() and @keys.has(key_of(word)) }
+pub fn Learned.has(self, word: Str) -> Bool {
+  claim result == @has_key(key_of(word))
+
+  not @keys.is_empty() and @keys.has(key_of(word))
+}
+
+pub spec fn Learned.has_key(self, key: Text) -> Bool { @keys.has(key) }
+
+// A function of its own, so that claims can ask which keys were added.
+fn add_key(edit keys: Set<Text>, key: Text) -> Bool { keys.add(key) }
 
 // Returns false if there's no room for the word.
 pub fn Learned.add(edit self, word: Str) -> Bool {
@@ -38,7 +47,7 @@ pub fn Learned.add(edit self, word: Str) -> Bool {
   }
 
   if @total_size + word.size > max_total_size { return false }
-  if @keys.add(key_of(word)) { @lexicon.add(writing.normalize(word)) }
+  if add_key(edit @keys, key_of(word)) { @lexicon.add(writing.normalize(word)) }
   @total_size += word.size
   true
 }

@@ -10,8 +10,28 @@ import ./writing
 // What to do with each occurrence.
 pub type Rule = pick(Source) | replace(Text) | exact(Text) | skip
 
+pub spec fn Rule.gives(self, checker: Checker, word: Str, replacement: Text) -> Bool {
+  match self {
+    :pick(_) => suggest.is_written_like(word, replacement)
+      and checker.unknown_words(replacement, 0).is_empty()
+    :replace(text) => if writing.has_capital(text) {
+      replacement == text
+    } else {
+      writing.follows(word, text, replacement)
+    }
+    :exact(text) => replacement == text
+    :skip => replacement == word
+  }
+}
+
 // Returns none for an occurrence that stays unsettled.
 fn Rule.replacement_for(self, checker: Checker, word: Str) -> Text? {
+  claim if result is some(replacement) {
+    @gives(checker, word, replacement)
+  } else {
+    self is :pick(_)
+  }
+
   match self {
     :pick(source) => suggest.correction_from(checker, source, word)
     :replace(text) => writing.adapt_typed(text, word)
@@ -31,12 +51,32 @@ fn spellings_from(prose: [u8], from: Size) -> Set<Str> {
   spellings
 }
 
+// Whether the spelling is the doubtful word, and would be questioned.
+pub spec fn is_repeat(checker: Checker, doubt: Doubt, spelling: Str) -> Bool {
+  learned.key_of(spelling) == learned.key_of(doubt.word)
+    and not checker.dictionary.accepts(spelling)
+    and not checker.taught.has(spelling)
+}
+
 // Returns none if the replacements alone are more than a document may hold. It stops there, since a
 // long one for each of a word's spellings could take a gigabyte.
 pub fn settlement(draft: Draft, checker: Checker, doubt: Doubt, rule: Rule) -> Settlement? {
+  claim if result is some(found) { draft.can_settle(found, doubt.end()) }
+  claim if result is some(found) {
+    every spelling, replacement in found.replacements {
+      is_repeat(checker, doubt, spelling) and rule.gives(checker, spelling, replacement)
+    }
+  }
+
   key = learned.key_of(doubt.word)
   var replacements: Replacements = Map(), total_size = 0
   for spelling in spellings_from(draft.prose, doubt.end()) {
+    invariant every word, text in replacements {
+      not draft.settled.has(word)
+        and is_repeat(checker, doubt, word)
+        and rule.gives(checker, word, text)
+    }
+
     if learned.key_of(spelling) != key { continue }
     if draft.settled.has(spelling) or checker.accepts(spelling) { continue }
     replacement = rule.replacement_for(checker, spelling) else continue

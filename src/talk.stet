@@ -35,24 +35,25 @@ pub fn handle_connection(edit connection: Connection, catalog: Catalog) {
 
 fn refuse(edit connection: Connection, refusal: Refusal) { connection.send(refusal.line()) }
 
-// Whether LEARN was carried out for this word, or for another way of writing it.
-spec fn was_taught(word: Str) -> Bool {
-  any carry_out(answer, question, _, _, _) returned _ {
-    answer is :learn and learned.key_of(question.doubt.word) == learned.key_of(word)
-  }
+// Whether LEARN was carried out for a word with this key. `carry_out` claims that only it adds one.
+spec fn was_taught(key: Text) -> Bool {
+  any learned.add_key(_, added) returned _ { added == key }
 }
 
 spec fn has_learned_since(earlier: Learned, now: Learned) -> Bool {
-  every word: Text { now.has(word) == (earlier.has(word) or was_taught(word)) }
+  every key: Text {
+    now.has_key(key) == (earlier.has_key(key) or was_taught(key))
+  }
 }
 
 fn serve_commands(edit connection: Connection, catalog: Catalog) {
   // A session starts with no learned words, and never starts over.
   claim Learned.new.calls.size <= 1
+  claim never uses learned.add_key except [carry_out]
 
   // Each review starts with all the words that this caller has taught, and with no others.
   claim before review(_, _, known, _) {
-    every word: Text { known.has(word) == was_taught(word) }
+    every key: Text { known.has_key(key) == was_taught(key) }
   }
 
   claim before review(_, _, _, document) { last protocol.read_command returned :review(document) }
@@ -60,7 +61,7 @@ fn serve_commands(edit connection: Connection, catalog: Catalog) {
   var chosen: read Dictionary? = none, taught = Learned.new()
   loop {
     // Only a review changes the list, and only by LEARN.
-    invariant every word: Text { taught.has(word) == was_taught(word) }
+    invariant every key: Text { taught.has_key(key) == was_taught(key) }
 
     match protocol.read_command(edit connection) {
       :dictionaries => connection.send("DICTIONARIES {catalog.keys().join(" ")}\n")
@@ -105,6 +106,10 @@ fn next_question(checker: Checker, draft: Draft) -> (Passage, Question?) {
   }
 
   claim if result.1 is none { draft.open_words(checker, draft.position).is_empty() }
+  claim draft.leads_with(result.0) and result.0.doubt == result.1?.doubt
+  claim if result.1 is some(question) {
+    is_about_first(question, draft.open_words(checker, draft.position))
+  }
 
   passage = draft.next_passage(checker)
   doubt = passage.doubt else return (passage, none)
@@ -126,15 +131,19 @@ fn await_question(checker: Checker, edit draft: Draft) -> Question? {
     }
   }
 
-  claim if succeeds and result is some(Question { doubt, suggestions }) {
-    (old draft).position <= doubt.start
-      and doubt.end() <= draft.prose.size
-      and draft.prose[doubt.start..doubt.end()] == doubt.word.bytes
-      and not doubt.word.bytes.has(' ')
-      and not checker.taught.has(doubt.word)
-      and every suggestion in suggestions { checker.unknown_words(suggestion, 0).is_empty() }
-      and every suggestion in suggestions { suggest.is_written_like(doubt.word, suggestion) }
+  claim if succeeds and result is some(question) { draft.stands_at(question.doubt) }
+  claim if succeeds and result is some(question) { not checker.taught.has(question.doubt.word) }
+  claim if succeeds and result is some(question) {
+    every suggestion in question.suggestions { checker.unknown_words(suggestion, 0).is_empty() }
   }
+
+  claim if succeeds and result is some(Question { doubt, suggestions }) {
+    every suggestion in suggestions { suggest.is_written_like(doubt.word, suggestion) }
+  }
+
+  // Moving on changes neither the text, nor what's settled, nor what can be taken back.
+  claim draft.text() == (old draft).text() and identical(draft.settled, (old draft).settled)
+  claim draft.has_history_of(old draft)
 
   (passage, question) = in_background(() => next_question(checker, draft))
   draft.advance(passage)
@@ -167,17 +176,21 @@ fn review(
   claim Draft.new.calls.size <= 1
   claim before carry_out(answer, _, _, _, _) { last read_answer returned answer }
   claim never uses Draft.replace except [carry_out]
+  claim never uses Draft.keep except [carry_out]
+  claim never uses Draft.settle except [carry_out]
+  claim never uses Draft.undo except [carry_out]
+  claim never uses Draft.make_final except [carry_out]
   claim before protocol.send_document(_, corrected) { last await_text returned corrected }
 
   // It's sent once, after the last question.
   claim if succeeds { protocol.send_document.calls.size == 1 }
   claim before ask(_, _, _, _, _) { protocol.send_document never called }
 
-  // Each question is about the next unknown word of the prose, and none of its suggestions has one.
-  claim before ask(_, question, _, known, _) {
+  // Each question is about the next unknown word that isn't settled, and no suggestion has one.
+  claim before ask(_, question, draft, known, _) {
     spec checker = Checker { dictionary, taught: known }
     any from: Size {
-      is_due_at(from) and is_about_first(question, checker.unknown_words(prose.of(document), from))
+      is_due_at(from) and is_about_first(question, draft.open_words(checker, from))
     }
   }
 
@@ -197,23 +210,30 @@ fn review(
   // Its offsets hold the word that it shows, in the document as that was sent.
   claim before ask(_, question, draft, _, _) {
     draft.original == document
-      and draft.position <= question.doubt.start
+      and draft.prose == prose.of(document)
+      and draft.position == question.doubt.start
       and question.doubt.end() <= document.size
       and document[question.doubt.start..question.doubt.end()] == question.doubt.word.bytes
   }
 
-  // The review ends only when the caller says so, or when no unknown word is left.
+  // The review ends only when the caller says so, or when every unknown word that's left is
+  // settled.
+  claim before await_text(draft) {
+    draft.original == document and draft.prose == prose.of(document)
+  }
+
   claim if succeeds {
-    last ask returned :stop or every from: Size {
-      if is_due_at(from) {
-        Checker { dictionary, taught }.unknown_words(prose.of(document), from).is_empty()
-      }
-    }
+    last ask returned :stop
+      or (last await_text(final) returned _ and any from: Size {
+        is_due_at(from) and final.open_words(Checker { dictionary, taught }, from).is_empty()
+      })
   }
 
   // No question is about a word that was learned, in this review or before it.
   claim before ask(_, question, _, _, _) {
-    not (old taught).has(question.doubt.word) and not was_taught(question.doubt.word)
+    if learned.key_of(question.doubt.word) returns key {
+      not (old taught).has_key(key) and not was_taught(key)
+    }
   }
 
   claim if succeeds { has_learned_since(old taught, taught) }
@@ -221,10 +241,19 @@ fn review(
   text = in_background(() => prose.of(document))
   var draft = Draft.new(document, text)
   loop {
-    invariant is_due_at(draft.position) and draft.original == document
+    invariant is_due_at(draft.position) and draft.original == document and draft.prose == text
     invariant has_learned_since(old taught, taught)
 
     question = await_question(Checker { dictionary, taught }, edit draft) else break
+    prove not taught.has(question.doubt.word)
+    prove every suggestion in question.suggestions {
+      suggest.is_written_like(question.doubt.word, suggestion)
+    }
+
+    prove every suggestion in question.suggestions {
+      Checker { dictionary, taught }.unknown_words(suggestion, 0).is_empty()
+    }
+
     if ask(edit connection, question, edit draft, edit taught, dictionary) is :stop { break }
   }
 
@@ -241,6 +270,8 @@ fn ask(
   edit taught: Learned,
   dictionary: Dictionary,
 ) -> Next {
+  proved require draft.stands_at(question.doubt)
+
   // The caller is sent this question first, and then nothing but refusals.
   claim before Connection.send(_, bytes) {
     if Connection.send never called {
@@ -259,7 +290,7 @@ fn ask(
   claim if succeeds { (result is :stop) == last read_answer returned :finish }
 
   claim if succeeds { has_learned_since(old taught, taught) }
-  claim draft.original == (old draft).original
+  claim draft.original == (old draft).original and draft.prose == (old draft).prose
   claim if succeeds and result is :go_on {
     draft.position == question.doubt.end() or last read_answer returned :undo
   }
@@ -267,6 +298,7 @@ fn ask(
   connection.send(question.line())
   loop {
     invariant identical(taught, old taught) and not carry_out returned _
+    invariant identical(draft, old draft) and learned.add_key never called
 
     answer = read_answer(edit connection)
     return carry_out(answer, question, edit draft, edit taught, dictionary) catch Refusal(refusal) {
@@ -314,6 +346,13 @@ fn carry_out(
   edit taught: Learned,
   dictionary: Dictionary,
 ) -> Next {
+  proved require draft.stands_at(question.doubt)
+  claim draft.original == (old draft).original and draft.prose == (old draft).prose
+  claim if succeeds { (result is :stop) == (answer is :finish) }
+  claim if succeeds and answer is :once(_) | :all(_) | :learn {
+    draft.position == question.doubt.end()
+  }
+
   // Only an answer that asks for it changes the document, and without ALL, just in the word's
   // place.
   claim if fails or answer is :once(:skip) | :learn | :finish { draft.text() == (old draft).text() }
@@ -321,15 +360,16 @@ fn carry_out(
   claim before Draft.replace(changed, end, replacement) {
     changed.position == question.doubt.start and end == question.doubt.end() and match answer {
       :once(choice) | :all(choice) => asks_for(choice, question, replacement)
-      :learn => replacement == question.doubt.word.bytes
-      :finish | :undo => false
+      :learn | :finish | :undo => false
     }
   }
 
   claim before Draft.settle(_, _) { answer is :all(_) }
 
   // An answer that asks for a change gets one, unless it's refused.
-  claim if succeeds and answer is :once(_) | :all(_) { Draft.replace returned _ }
+  claim if succeeds and answer is :once(:pick(_) | :replace(_) | :exact(_)) | :all(_) {
+    Draft.replace returned _
+  }
 
   // It's refused only for a suggestion or an answer that isn't there, or for want of room.
   claim if fails {
@@ -346,16 +386,22 @@ fn carry_out(
     }
   }
 
+  // UNDO goes back one answer, but never past a LEARN. A refused command isn't an answer.
+  claim if fails { identical(draft, old draft) }
+  claim if succeeds and answer is :once(_) | :all(_) { draft.follows(old draft) }
+  claim if succeeds and answer is :undo { (old draft).follows(draft) }
+  claim if succeeds and answer is :learn { not draft.can_undo() }
+
   // LEARN teaches the word that was shown, and no other answer teaches anything.
   claim if succeeds and answer is :learn { taught.has(question.doubt.word) }
-  claim if succeeds and answer is :learn {
-    every word: Text {
-      taught.has(word)
-        == ((old taught).has(word) or learned.key_of(question.doubt.word) == learned.key_of(word))
-    }
+  claim before learned.add_key(_, key) {
+    answer is :learn and key == learned.key_of(question.doubt.word)
   }
 
-  claim if fails or answer is not :learn { identical(taught, old taught) }
+  claim if succeeds { has_learned_since(old taught, taught) }
+  claim if fails or answer is not :learn {
+    identical(taught, old taught) and learned.add_key never called
+  }
 
   doubt = question.doubt
   match answer {
@@ -393,6 +439,9 @@ fn replacement_for(choice: Choice, question: Question) -> Text {
 
 // `later_growth` is what the same answer is about to add further on.
 fn correct(edit draft: Draft, doubt: Doubt, replacement: Str, later_growth: Int = 0) {
+  proved require draft.stands_at(doubt)
+  claim if succeeds { draft.text().size + later_growth <= 8 << 20 }
+
   if draft.size - doubt.word.size + replacement.size + later_growth > protocol.max_corrected_size {
     fail Refusal.too_large
   }
@@ -401,6 +450,23 @@ fn correct(edit draft: Draft, doubt: Doubt, replacement: Str, later_growth: Int 
 }
 
 fn correct_all(edit draft: Draft, checker: Checker, question: Question, choice: Choice) {
+  proved require draft.stands_at(question.doubt)
+  claim if fails { identical(draft, old draft) }
+  claim if succeeds {
+    draft.follows(old draft) and draft.position == question.doubt.end()
+  }
+
+  claim if succeeds { draft.text().size <= 8 << 20 }
+  claim Draft.replace.calls.size <= 1
+  claim if succeeds { Draft.replace returned _ }
+
+  // It settles nothing but spellings of this word that would have been questioned.
+  claim every spelling: Text {
+    draft.settled.get(spelling) == (old draft).settled.get(spelling)
+      or (repeats.is_repeat(checker, question.doubt, spelling)
+        and not (old draft).settled.has(spelling))
+  }
+
   doubt = question.doubt
   replacement = replacement_for(choice, question)
   found = in_background(() => {

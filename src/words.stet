@@ -134,6 +134,8 @@ pub fn next_word(text: [u8], from: Size) -> Word? {
     none => words_from(text, from).is_empty()
   }
 
+  claim if result is some(word) { words_from(text, word.start) == words_from(text, from) }
+
   var at = from
   while at < text.size {
     // What has been passed over so far holds no word.
