@@ -53,17 +53,30 @@ the next `UNKNOWN`, or `DONE size`, followed by the corrected document and an LF
 | `SKIP` | Leaves it, this once |
 | `LEARN` | Leaves it, and accepts it in any capitalization until the connection closes |
 | `FINISH` | Leaves it and the rest of the document |
+| `ALL`, then `PICK n`, `REPLACE text`, `EXACT text` or `SKIP` | Gives that answer here, and for each later occurrence that would be questioned |
+| `UNDO` | Takes back the latest answer that still stands, with all that it settled, and asks its question again |
+
+`ALL` takes `Teh` and `teh` for one word, as `LEARN` does, and writes the answer for each
+occurrence's own capitals. So picking `PARIS` for `PARISS` turns `pariss` into `Paris`. Where a picked
+correction wouldn't pass the checker, that occurrence is questioned in its turn. What's settled isn't
+questioned, stands even after `FINISH` or `LEARN`, and doesn't carry into another document.
+`ALL SKIP` teaches nothing.
+
+`UNDO` can be repeated, back to a review's first question. It has two limits:
+- Neither a `LEARN` nor any answer before it can be taken back.
+- `DONE` ends the review, so the answer that brings it is final, even if it's an `ALL`.
 
 `ERROR code explanation` means that the command had no effect, and that any question still stands.
 The codes are `unknown-dictionary`, `no-dictionary`, `not-reviewing`, `answer-expected`,
-`no-such-suggestion`, `too-large` and `learned-full`.
+`no-such-suggestion`, `too-large`, `learned-full` and `nothing-to-undo`.
 
 `BYE code` ends the session, and drops any review. The codes are `quit`, `bad-command` (only outside
 a review), `bad-size`, `too-large`, `line-too-long`, `idle`, `full` and `shutdown`.
 
 A line may have 4 KiB, a document 4 MiB, its corrected version 8 MiB, and a session's learned words
 256 KiB in all. A caller may be silent for 30 minutes between commands. It has five minutes to send
-a document, and may be silent for one of them at a time.
+a document, and may be silent for one of them at a time. The 8 MiB counts every approved replacement,
+even those further on, and an `ALL` whose whole result would be over it changes nothing.
 
 ## Fenced blocks
 Three or more backticks or tildes open a block of code only if a later line closes it. Otherwise
@@ -93,16 +106,24 @@ At that size a question takes about a millisecond, and a 4 MiB document a fracti
 
 ## What's proved, and what isn't
 Proved, for every input on which the server doesn't panic or run out of memory:
-- **Questions.** Each is about the first word of prose, after the last question's, that is neither
-  in the dictionary nor learned. A document comes back only at `FINISH`, or when no such word is
-  left. A run of the letters A to Z between spaces or punctuation always counts as a word. Which
-  other characters make words, and which parts of a document are prose, are only tested.
+- **Questions.** Each is about the first word of prose that isn't in the dictionary, learned or
+  settled, after the last question's or from where `UNDO` went back to.
+  A document comes back only at `FINISH`, or when no such word is left. A run of the letters A to Z
+  between spaces or punctuation always counts as a word. Which other characters make words, and
+  which parts of a document are prose, are only tested.
 - **Offsets.** The line that's sent shows that word and its offset, and the document, as it was
   sent, has that word at that offset.
 - **Replacements.** One changes just the bytes of the word that was shown, and a draft that nothing
   replaces is the original. `PICK`, `REPLACE` and `EXACT` make one unless they're refused, and
-  nothing else does. An answer is refused only for a suggestion that isn't there, or at one of the
-  size limits. Reading a command's name and argument is only tested.
+  nothing else does. An answer without `ALL` is refused only for a suggestion that isn't there, with
+  nothing to undo, or at one of the size limits. Reading a command's name and argument is only
+  tested.
+- **`ALL`.** It settles only later words of prose that are the same word, unknown and not yet
+  settled, and it never takes the result past 8 MiB. That it finds all of them, that each gets the
+  answer that was given, and that it's refused only when it has to be, are only tested.
+- **`UNDO`.** It restores the text, the place in it, what's settled and the answers left to take
+  back, just as they were before the answer. It never goes past a `LEARN`, and a refused answer
+  changes none of those. That the question has the same suggestions again is only tested.
 - **Learning.** A session's learned words are exactly those that its own caller taught with `LEARN`,
   and no question is about one of them. Which spellings count as the same word is only tested.
 - **Affixes.** A dictionary's words are exactly its stems (but those that need an affix), and what
@@ -119,7 +140,7 @@ Proved, for every input on which the server doesn't panic or run out of memory:
   own letters. What counts as a capital is proved for A to Z, and tested for each other letter of
   Unicode that has two cases.
 
-Checked on every call: each suggestion is put through the review's own search for unknown words, and
+Checked on every call: each suggestion is searched for unknown words by the review's checker, and
 dropped if that finds one. It's proved that none skips this check, and that the search misses nothing.
 
 Only tested:
@@ -136,4 +157,5 @@ Only tested:
 ## The code
 src/talk.stet holds the conversation, and protocol.stet its wire format. hunspell, affix and
 dictionary make the words. prose, code, addresses and words find what to check, checker decides, and
-suggest, lexicon and distance propose corrections. draft applies them.
+suggest, lexicon and distance propose corrections. draft applies them and takes them back, and
+repeats finds what an `ALL` settles.
