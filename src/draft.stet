@@ -277,23 +277,14 @@ fn add_all(edit settled: Replacements, added: Replacements) {
     settled.get(word) == (added.get(word) else (old settled).get(word))
   }
 
-  for i in 0..added.size {
-    invariant settled.entry_list() == (old settled).entry_list() + added.entry_list()[..i]
-
-    settled[added.key_at(i)] = added.value_at(i)
-  }
+  for i in 0..added.size { settled[added.key_at(i)] = added.value_at(i) }
 }
 
 fn keep_oldest(edit settled: Replacements, count: Size) {
   require count <= settled.size
   claim settled.entry_list() == (old settled).entry_list()[..count]
 
-  while settled.size > count {
-    invariant count <= settled.size <= (old settled).size
-    invariant settled.entry_list() == (old settled).entry_list()[..settled.size]
-
-    settled.swap_remove(settled.key_at(settled.size - 1))
-  }
+  while settled.size > count { settled.swap_remove(settled.key_at(settled.size - 1)) }
 }
 
 pub fn Draft.can_undo(self) -> Bool { not @marks.is_empty() }

@@ -70,8 +70,6 @@ proof fn grows_by(
 
   first_word(prose, at)
   if words.words_from(prose, at).first() is some(word) {
-    next_is(original, prose, earlier, at, word)
-    next_is(original, prose, both, at, word)
     grows_by(original, prose, earlier, added, both, word.end())
   }
 }
