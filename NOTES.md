@@ -1,9 +1,9 @@
 # Notes
 
 ## Open questions
-- **Should `ALL PICK` split a word at a soft hyphen?** It doesn't. If `a lot` is picked, an `alot`
-  with a soft hyphen after its `a` stays unsettled, since that split would never be suggested there.
-  The same goes for a space that would fall inside a letter, as in the `ß` that stands for `SS`.
+- **Should a name that I typed for a capitalized word keep its capital?** It doesn't, since the
+  ticket's rule for `Phone` covers it too. So `London` for `Zq` is remembered as `london`, which is
+  offered for `Zq` and `ZQ`, but not for `zq`, where the checker would question it.
 
 ## Rules that must always hold
 1. My document comes back byte for byte, apart from the replacements that I approved.
@@ -23,6 +23,9 @@
     comes back as it would have.
 11. On a 4 MiB document, each `ALL` or `UNDO` is answered in about a second at most, even if the
     word occurs a million times.
+12. Remembering my corrections changes only what's suggested: I'm asked about the same words, and
+    nothing is replaced without my answer.
+13. No other session is affected by my corrections.
 
 ## Other rules that a user would notice
 The owner has decided these:
@@ -45,6 +48,10 @@ The owner has decided these:
   spellings that the dictionary accepts, and text that a replacement put in.
 - If several words were shown as one suggestion, `ALL PICK` takes the one with the fewest capitals,
   and then the first in byte order.
+- A picked split isn't made where its space would fall at a soft hyphen, or inside a letter such as
+  the `ß` that stands for `SS`. `ALL PICK` leaves that occurrence unsettled.
+- My latest `PICK` or `REPLACE` for a word is its first suggestion, until the connection closes.
+  README.md says which typed text counts, how it's written, and how many words are remembered.
 
 These follow from them, or were chosen here:
 - A word is a run of letters, with any apostrophes inside it. Hyphens and slashes separate words, so
@@ -91,6 +98,15 @@ These follow from them, or were chosen here:
 - A learned word takes no affixes. Text that the caller types as a replacement isn't checked.
 - Whether an `ALL PICK`'s result passes is judged when it's given, so a later `LEARN` settles no more.
   An occurrence that's too long to get suggestions still gets the correction.
+- A remembered correction isn't offered where the checker would question it, or if it has a
+  `NOSUGGEST` word. It still displaces the one before it, and a `LEARN` or a `USE` may let it pass.
+- `UNDO` brings back the correction that was remembered before, or frees the word's place.
+- Typed text is measured as it's typed, and remembered with composed accents, straight apostrophes
+  and no soft hyphens. A usual suggestion that differs from it only in those is a repeat.
+- `ALL PICK` of a remembered correction writes that one everywhere, even if a word with fewer
+  capitals would have been shown the same way.
+- A spelling of over 128 bytes isn't offered a remembered correction. Replacing it still changes the
+  correction, if a shorter spelling of the word has one.
 - A `LEARN` that's refused isn't an answer, so those before it can still be taken back.
 - One space follows a command's name, and any others are part of its argument.
 - A `REVIEW` with a bad size ends the session even in the middle of a review, which is then lost.
