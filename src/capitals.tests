@@ -64,7 +64,7 @@ test "a typo is offered the word in the typo's own case" {
         .all()
         .map(
           typo => suggest.corrections(Checker { dictionary: known, taught }, typo)
-            .map(s => unicode.nfc(s))
+            .map(s => unicode.nfc(s.text))
             .join(", ")
         )
       == word.all().map(s => unicode.nfc(s))
@@ -94,6 +94,7 @@ test "an elided word takes a first capital as it would alone, whatever it's join
 
     right = "{word.capitalized}{joint}{name}"
     checker.accepts(right)
-      and suggest.corrections(checker, "{right}x").map(s => unicode.nfc(s)) == [unicode.nfc(right)]
+      and suggest.corrections(checker, "{right}x").map(s => unicode.nfc(s.text))
+        == [unicode.nfc(right)]
   })
 }

@@ -1,6 +1,7 @@
 // What callers send and what they're told, and how both are written on the wire.
 import server/listener { Connection }
 import ./checker { Doubt }
+import ./suggest { Suggestion }
 
 pub const max_line_size = 4096
 pub const max_document_size = 4 << 20
@@ -104,17 +105,22 @@ pub fn read_command(edit connection: Connection) -> Command {
   parse_line(line.utf8() else return :unknown)
 }
 
-pub data Question { doubt: Doubt, suggestions: List<Text> }
+pub data Question { doubt: Doubt, suggestions: List<Suggestion> }
 
 pub fn Question.line(self) -> Text {
   // The line shows this question's own offset and word, and its suggestions in their order.
   spec shown = "UNKNOWN ".bytes + signed_decimal(@doubt.start) + " ".bytes + @doubt.word.bytes
   claim if @suggestions.is_empty() { result.bytes == shown + "\n".bytes }
   claim if not @suggestions.is_empty() {
-    result.bytes == shown + ": ".bytes + @suggestions.join(", ").bytes + "\n".bytes
+    result.bytes
+      == shown
+        + ": ".bytes
+        + @suggestions.map(offered => offered.text).join(", ").bytes
+        + "\n".bytes
   }
 
-  offer = if @suggestions.is_empty() { "" } else { ": {@suggestions.join(", ")}" }
+  texts = @suggestions.map(offered => offered.text)
+  offer = if texts.is_empty() { "" } else { ": {texts.join(", ")}" }
   "UNKNOWN {@doubt.start} {@doubt.word}{offer}\n"
 }
 

@@ -8,6 +8,12 @@ import ./writing
 
 pub const max_suggestions = 8
 
+// What a suggestion was made from, apart from the way that one occurrence is written. A split has
+// the key of its first part, since that part's size in bytes depends on how it's written.
+pub type Source = listed(Text) | split(first_key: Text)
+
+pub data Suggestion { text: Text, source: Source }
+
 // Orders matches from the likeliest. A dictionary doesn't say how common its words are, so this
 // goes by how people slip: they swap and double letters, and seldom get the first one wrong.
 fn rank(found: Match, typed: Str) -> (Int, Bool, Int, Int, Text) {
@@ -29,14 +35,16 @@ pub spec fn is_written_like(word: Str, guess: Text) -> Bool {
 }
 
 // Returns each way to put a space in `word`, as "alot" becomes "a lot".
-fn splits(word: Str) -> List<Text> {
-  claim every phrase in result { is_split_of(word, phrase) }
+fn splits(word: Str) -> List<Suggestion> {
+  claim every phrase in result { is_split_of(word, phrase.text) }
 
-  var phrases = List<Text>()
+  var phrases = List<Suggestion>()
   for at in 1..word.size {
     first = word.slice(0, at) else continue
     second = word.slice(at, word.size) else continue
-    if words.is_one_word(first) and words.is_one_word(second) { phrases.push("{first} {second}") }
+    if words.is_one_word(first) and words.is_one_word(second) {
+      phrases.push(Suggestion { text: "{first} {second}", source: :split(learned.key_of(first)) })
+    }
   }
 
   phrases
@@ -47,17 +55,21 @@ fn near(checker: Checker, typed: Str) -> List<Match> {
 }
 
 // Returns guesses, likeliest first and capitalized like `word`. Nothing has checked them yet.
-fn guesses(checker: Checker, word: Str) -> List<Text> {
-  claim every guess in result { is_written_like(word, guess) }
+fn guesses(checker: Checker, word: Str) -> List<Suggestion> {
+  claim every guess in result { is_written_like(word, guess.text) }
 
   if word.size > lexicon.max_word_size { return [] }
   typed = writing.normalize(word)
   var matches = near(checker, typed)
   matches.sort_by(found => rank(found, typed))
-  cased = matches.map(found => writing.imitate(found.word, word))
-  prove every i, guess in cased { writing.imitates(word, matches[i].word, guess) }
-  prove every guess in cased { is_written_like(word, guess) } by {
-    unfold is_written_like(word, guess)
+  cased = matches.map(found => Suggestion {
+    text: writing.imitate(found.word, word),
+    source: :listed(found.word),
+  })
+
+  prove every i, guess in cased { writing.imitates(word, matches[i].word, guess.text) }
+  prove every guess in cased { is_written_like(word, guess.text) } by {
+    unfold is_written_like(word, guess.text)
   }
 
   // A missing space is one edit too.
@@ -65,36 +77,35 @@ fn guesses(checker: Checker, word: Str) -> List<Text> {
   cased[..close_count] + splits(word) + cased[close_count..]
 }
 
-pub fn corrections(checker: Checker, word: Str) -> List<Text> {
+// Several words may be shown as one suggestion, as "Polish" and "polish" are in capitals.
+fn plainest_source(shown: Suggestion, among: [Suggestion]) -> Source {
+  alike = among.filter_map(guess => {
+    if guess.text == shown.text and guess.source is :listed(listed) { listed } else { none }
+  })
+
+  plainest =
+    alike.min_by(listed => (writing.capital_count(listed), listed)) else return shown.source
+  :listed(plainest)
+}
+
+pub fn corrections(checker: Checker, word: Str) -> List<Suggestion> {
   // A review of any suggestion would find nothing to ask about.
-  claim every suggestion in result { checker.next_doubt(suggestion, 0) is none }
-  claim every suggestion in result { checker.unknown_words(suggestion, 0).is_empty() }
-  claim every suggestion in result { is_written_like(word, suggestion) }
+  claim every suggestion in result { checker.next_doubt(suggestion.text, 0) is none }
+  claim every suggestion in result { checker.unknown_words(suggestion.text, 0).is_empty() }
+  claim every suggestion in result { is_written_like(word, suggestion.text) }
   claim result.size <= max_suggestions
 
-  var suggestions = List<Text>()
-  for guess in guesses(checker, word) {
+  var suggestions = List<Suggestion>()
+  usual = guesses(checker, word)
+  for guess in usual {
     if suggestions.size == max_suggestions { break }
-    if checker.next_doubt(guess, 0) is not none { continue }
-    if guess.words().any(part => checker.dictionary.is_never_suggested(part)) { continue }
-    suggestions.push_unique(guess)
+    if checker.next_doubt(guess.text, 0) is not none { continue }
+    if guess.text.words().any(part => checker.dictionary.is_never_suggested(part)) { continue }
+    if suggestions.any(shown => shown.text == guess.text) { continue }
+    suggestions.push(Suggestion { text: guess.text, source: plainest_source(guess, usual) })
   }
 
   suggestions
-}
-
-// What a suggestion was made from, apart from the way that one occurrence is written. A split has
-// the key of its first part, since that part's size in bytes depends on how it's written.
-pub type Source = listed(Text) | split(first_key: Text)
-
-// `suggestion` has to be one of the word's corrections.
-pub fn source_of(checker: Checker, word: Str, suggestion: Str) -> Source {
-  if suggestion.cut(' ') is (first, some(_)) { return :split(learned.key_of(first)) }
-  shown = near(checker, writing.normalize(word))
-    .filter(found => writing.imitate(found.word, word) == suggestion)
-  plainest = shown.min_by(found => (writing.capital_count(found.word), found.word))
-    else panic("a suggestion with no space is a listed word")
-  :listed(plainest.word)
 }
 
 // Puts a space after the part of `word` that has this key, if that leaves two words.

@@ -14,7 +14,7 @@ fn suggested(stems: Str, word: Str, taught_words: [Str] = []) -> Text {
   dictionary = hunspell.parse(aff, "0\n{stems.replace(" ", "\n")}")
   var taught = Learned.new()
   for known in taught_words { expect taught.add(known) }
-  corrections(Checker { dictionary, taught }, word).join(", ")
+  corrections(Checker { dictionary, taught }, word).map(shown => shown.text).join(", ")
 }
 
 test "suggestions have the affixes that their stems allow, and no others" {
@@ -60,8 +60,9 @@ fn carried(stems: Str, word: Str, suggestion: Text, other: Str) -> Text? {
   var taught = Learned.new()
   expect taught.add("Zorblax")
   checker = Checker { dictionary, taught }
-  expect corrections(checker, word).has(suggestion)
-  correction_from(checker, source_of(checker, word, suggestion), other)
+  offered = corrections(checker, word)
+  picked = offered.first_where(shown => shown.text == suggestion) else panic("it isn't offered")
+  correction_from(checker, picked.source, other)
 }
 
 test "a picked word takes each occurrence's capitals and apostrophes" {

@@ -11,7 +11,7 @@ import ./learned { Learned }
 import ./prose
 import ./protocol { Answer, Choice, Goodbye, Question, Refusal }
 import ./repeats { Rule }
-import ./suggest
+import ./suggest { Suggestion }
 import ./words { Word }
 import ./writing
 
@@ -98,11 +98,11 @@ fn next_question(checker: Checker, draft: Draft) -> (Passage, Question?) {
   }
 
   claim if result.1 is some(question) {
-    every suggestion in question.suggestions { checker.next_doubt(suggestion, 0) is none }
+    every suggestion in question.suggestions { checker.next_doubt(suggestion.text, 0) is none }
   }
 
   claim if result.1 is some(Question { doubt, suggestions }) {
-    every suggestion in suggestions { suggest.is_written_like(doubt.word, suggestion) }
+    every suggestion in suggestions { suggest.is_written_like(doubt.word, suggestion.text) }
   }
 
   claim if result.1 is none { draft.open_words(checker, draft.position).is_empty() }
@@ -134,11 +134,13 @@ fn await_question(checker: Checker, edit draft: Draft) -> Question? {
   claim if succeeds and result is some(question) { draft.stands_at(question.doubt) }
   claim if succeeds and result is some(question) { not checker.taught.has(question.doubt.word) }
   claim if succeeds and result is some(question) {
-    every suggestion in question.suggestions { checker.unknown_words(suggestion, 0).is_empty() }
+    every suggestion in question.suggestions {
+      checker.unknown_words(suggestion.text, 0).is_empty()
+    }
   }
 
   claim if succeeds and result is some(Question { doubt, suggestions }) {
-    every suggestion in suggestions { suggest.is_written_like(doubt.word, suggestion) }
+    every suggestion in suggestions { suggest.is_written_like(doubt.word, suggestion.text) }
   }
 
   // Moving on changes neither the text, nor what's settled, nor what can be taken back.
@@ -196,14 +198,14 @@ fn review(
 
   claim before ask(_, question, _, known, _) {
     every suggestion in question.suggestions {
-      Checker { dictionary, taught: known }.unknown_words(suggestion, 0).is_empty()
+      Checker { dictionary, taught: known }.unknown_words(suggestion.text, 0).is_empty()
     }
   }
 
   // They follow the word's capitalization.
   claim before ask(_, question, _, _, _) {
     every suggestion in question.suggestions {
-      suggest.is_written_like(question.doubt.word, suggestion)
+      suggest.is_written_like(question.doubt.word, suggestion.text)
     }
   }
 
@@ -247,11 +249,11 @@ fn review(
     question = await_question(Checker { dictionary, taught }, edit draft) else break
     prove not taught.has(question.doubt.word)
     prove every suggestion in question.suggestions {
-      suggest.is_written_like(question.doubt.word, suggestion)
+      suggest.is_written_like(question.doubt.word, suggestion.text)
     }
 
     prove every suggestion in question.suggestions {
-      Checker { dictionary, taught }.unknown_words(suggestion, 0).is_empty()
+      Checker { dictionary, taught }.unknown_words(suggestion.text, 0).is_empty()
     }
 
     if ask(edit connection, question, edit draft, edit taught, dictionary) is :stop { break }
@@ -327,7 +329,7 @@ fn read_answer(edit connection: Connection) -> Answer {
 spec fn asks_for(choice: Choice, question: Question, replacement: [u8]) -> Bool {
   match choice {
     :pick(number) => 1 <= number <= question.suggestions.size
-      and replacement == question.suggestions[number - 1].bytes
+      and replacement == question.suggestions[number - 1].text.bytes
     :replace(text) => replacement == writing.adapt_typed(text, question.doubt.word).bytes
     :exact(text) => replacement == text.bytes
     :skip => replacement == question.doubt.word.bytes
@@ -375,7 +377,7 @@ fn carry_out(
   claim if fails {
     match answer {
       :once(:pick(number)) => not 1 <= number <= question.suggestions.size
-        or is_too_much(draft, question.doubt, question.suggestions[number - 1])
+        or is_too_much(draft, question.doubt, question.suggestions[number - 1].text)
       :once(:replace(text)) =>
         is_too_much(draft, question.doubt, writing.adapt_typed(text, question.doubt.word))
       :once(:exact(text)) => is_too_much(draft, question.doubt, text)
@@ -423,14 +425,14 @@ fn carry_out(
   :go_on
 }
 
-fn picked(question: Question, number: Int) -> Text {
+fn picked(question: Question, number: Int) -> Suggestion {
   if not 1 <= number <= question.suggestions.size { fail Refusal.no_such_suggestion }
   question.suggestions[number - 1]
 }
 
 fn replacement_for(choice: Choice, question: Question) -> Text {
   match choice {
-    :pick(number) => picked(question, number)
+    :pick(number) => picked(question, number).text
     :replace(text) => writing.adapt_typed(text, question.doubt.word)
     :exact(text) => text
     :skip => question.doubt.word
@@ -469,17 +471,14 @@ fn correct_all(edit draft: Draft, checker: Checker, question: Question, choice: 
 
   doubt = question.doubt
   replacement = replacement_for(choice, question)
-  found = in_background(() => {
-    rule: Rule = match choice {
-      :pick(_) => :pick(suggest.source_of(checker, doubt.word, replacement))
-      :replace(text) => :replace(text)
-      :exact(text) => :exact(text)
-      :skip => :skip
-    }
+  rule: Rule = match choice {
+    :pick(number) => :pick(picked(question, number).source)
+    :replace(text) => :replace(text)
+    :exact(text) => :exact(text)
+    :skip => :skip
+  }
 
-    repeats.settlement(draft, checker, doubt, rule)
-  })
-
+  found = in_background(() => repeats.settlement(draft, checker, doubt, rule))
   later = found else fail Refusal.too_large
   correct(edit draft, doubt, replacement, later.growth)
   draft.settle(later)
