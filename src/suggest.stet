@@ -9,7 +9,8 @@ import ./writing
 pub const max_suggestions = 8
 
 // What a suggestion was made from, apart from the way that one occurrence is written. A split has
-// the key of its first part, since that part's size in bytes depends on how it's written.
+// the key of its first part, since that part's size in bytes depends on how it's written. Words
+// that the caller typed are kept as a dictionary would list them.
 pub type Source = listed(Text) | split(first_key: Text)
 
 pub data Suggestion { text: Text, source: Source }
@@ -88,7 +89,20 @@ fn plainest_source(shown: Suggestion, among: [Suggestion]) -> Source {
   :listed(plainest)
 }
 
-pub fn corrections(checker: Checker, word: Str) -> List<Suggestion> {
+fn has_banned_word(checker: Checker, phrase: Str) -> Bool {
+  phrase.words().any(part => checker.dictionary.is_never_suggested(part))
+}
+
+// An earlier correction is held to the same rules as any suggestion. It may have been typed, or
+// picked from another dictionary.
+fn offer_again(checker: Checker, source: Source, word: Str) -> Suggestion? {
+  if word.size > lexicon.max_word_size { return none }
+  text = try correction_from(checker, source, word)
+  if has_banned_word(checker, text) { none } else { Suggestion { text, source } }
+}
+
+// `latest` is how the caller last corrected this word.
+pub fn corrections(checker: Checker, word: Str, latest: Source? = none) -> List<Suggestion> {
   // A review of any suggestion would find nothing to ask about.
   claim every suggestion in result { checker.next_doubt(suggestion.text, 0) is none }
   claim every suggestion in result { checker.unknown_words(suggestion.text, 0).is_empty() }
@@ -96,16 +110,32 @@ pub fn corrections(checker: Checker, word: Str) -> List<Suggestion> {
   claim result.size <= max_suggestions
 
   var suggestions = List<Suggestion>()
+  first = if latest is some(source) { offer_again(checker, source, word) } else { none }
+  if first is some(again) { suggestions.push(again) }
   usual = guesses(checker, word)
   for guess in usual {
     if suggestions.size == max_suggestions { break }
     if checker.next_doubt(guess.text, 0) is not none { continue }
-    if guess.text.words().any(part => checker.dictionary.is_never_suggested(part)) { continue }
+    if has_banned_word(checker, guess.text) { continue }
+    if first is some(again) and writing.normalize(again.text) == writing.normalize(guess.text) {
+      continue
+    }
+
     if suggestions.any(shown => shown.text == guess.text) { continue }
     suggestions.push(Suggestion { text: guess.text, source: plainest_source(guess, usual) })
   }
 
   suggestions
+}
+
+// What to suggest for other occurrences of `word`, once the caller has typed `text` for this one.
+// Returns none unless it's words with single spaces between them, and short enough to suggest.
+pub fn typed_source(text: Str, word: Str) -> Source? {
+  if text.size > lexicon.max_word_size { return none }
+  if not text.split(' ').all(part => words.is_one_word(part)) { return none }
+  lowered = unicode.lower(text)
+  needs_capitals = writing.adapt_typed(lowered, word) != writing.adapt_typed(text, word)
+  :listed(writing.normalize(if needs_capitals { text } else { lowered }))
 }
 
 // Puts a space after the part of `word` that has this key, if that leaves two words.

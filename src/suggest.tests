@@ -10,11 +10,11 @@ const aff = """
   SFX S 0 s [^y]
   """
 
-fn suggested(stems: Str, word: Str, taught_words: [Str] = []) -> Text {
+fn suggested(stems: Str, word: Str, taught_words: [Str] = [], latest: Source? = none) -> Text {
   dictionary = hunspell.parse(aff, "0\n{stems.replace(" ", "\n")}")
   var taught = Learned.new()
   for known in taught_words { expect taught.add(known) }
-  corrections(Checker { dictionary, taught }, word).map(shown => shown.text).join(", ")
+  corrections(Checker { dictionary, taught }, word, latest).map(shown => shown.text).join(", ")
 }
 
 test "suggestions have the affixes that their stems allow, and no others" {
@@ -96,3 +96,47 @@ test "a picked split isn't made where it wouldn't be suggested" {
   expect carried("a lot", "alot", "a lot", "a\u{ad}lot") is none
   expect carried("das see", "DASSEE", "DAS SEE", "daßee") is none
 }
+
+test "the latest correction comes first, once, and within the eight" {
+  stems = "ba ca da fa ga ha ja ka la ma"
+  expect suggested(stems, "xa", latest: :listed("da")) == "da, ba, ca, fa, ga, ha, ja, ka"
+  expect suggested(stems, "Xa", latest: :listed("ma")) == "Ma, Ba, Ca, Da, Fa, Ga, Ha, Ja"
+  expect suggested("a lot", "ALOT", latest: :split("A")) == "A LOT, LOT"
+  expect suggested("a lot", "Alot", latest: :listed("a lot")) == "A lot, Lot"
+  expect suggested("café into", "cafe\u{301}into", latest: :listed("café into")) == "café into"
+}
+
+test "the latest correction is left out where no such suggestion may be made" {
+  expect suggested("the", "teh", latest: :listed("the zorb")) == "the"
+  expect suggested("the", "teh", ["zorb"], :listed("the zorb")) == "the zorb, the"
+  expect suggested("the darn/S!", "Teh", latest: :listed("the darns")) == "The"
+  expect suggested("in Paris", "inparis", latest: :split("IN")) == "Paris"
+  expect suggested("the", "z".repeat(128), latest: :listed("the")) == "the"
+  expect suggested("the", "z".repeat(129), latest: :listed("the")) == ""
+}
+
+test "typed text counts only if it's words with single spaces, in 128 bytes" {
+  for text in ["cat", "don't go", "é".repeat(64)] {
+    expect typed_source(text, "zq") == :listed(text)
+  }
+
+  for text in [
+    "", " ", " a", "a ", "a  b", "a\tb", "a, b", "a-b", "a.b", "`a`", "'tis", "3rd", "a_b",
+  ] {
+    expect typed_source(text, "zq") is none
+  }
+
+  expect typed_source("é".repeat(64) + "a", "zq") is none
+}
+
+test "typed capitals are kept, unless lower case would have given the same replacement" {
+  expect typed_source("Phone", "Fone") == :listed("phone")
+  expect typed_source("PHONE", "FONE") == :listed("phone")
+  expect typed_source("Phone", each("fone", "FONE")) == :listed("Phone")
+  expect typed_source("PHONE", "Fone") == :listed("PHONE")
+  expect typed_source("In London", "Zq") == :listed("In London")
+  expect typed_source("ΟΔΟΣ", "ZQ") == :listed("οδος")
+  expect typed_source("İzmir", "Zq") == :listed("İzmir")
+}
+
+expect typed_source("Ca\u{ad}fe\u{301}’s", "Zq") == :listed("café's")
