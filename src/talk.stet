@@ -10,8 +10,9 @@ import ./draft { Draft, Passage, Settlement }
 import ./learned { Learned }
 import ./prose
 import ./protocol { Answer, Choice, Goodbye, Question, Refusal }
+import ./remembered { Remembered }
 import ./repeats { Rule }
-import ./suggest { Suggestion }
+import ./suggest { Source, Suggestion }
 import ./words { Word }
 import ./writing
 
@@ -52,13 +53,15 @@ fn serve_commands(edit connection: Connection, catalog: Catalog) {
   claim never uses learned.add_key except [carry_out]
 
   // Each review starts with all the words that this caller has taught, and with no others.
-  claim before review(_, _, known, _) {
+  claim before review(_, _, known, _, _) {
     every key: Text { known.has_key(key) == was_taught(key) }
   }
 
-  claim before review(_, _, _, document) { last protocol.read_command returned :review(document) }
+  claim before review(_, _, _, _, document) {
+    last protocol.read_command returned :review(document)
+  }
 
-  var chosen: read Dictionary? = none, taught = Learned.new()
+  var chosen: read Dictionary? = none, taught = Learned.new(), memory = Remembered.new()
   loop {
     // Only a review changes the list, and only by LEARN.
     invariant every key: Text { taught.has_key(key) == was_taught(key) }
@@ -71,7 +74,7 @@ fn serve_commands(edit connection: Connection, catalog: Catalog) {
       }
       :use(_) => refuse(edit connection, :unknown_dictionary)
       :review(document) => match chosen {
-        some(dictionary) => review(edit connection, dictionary, edit taught, document)
+        some(dictionary) => review(edit connection, dictionary, edit taught, edit memory, document)
         none => refuse(edit connection, :no_dictionary)
       }
       :answer(_) => refuse(edit connection, :not_reviewing)
@@ -90,7 +93,7 @@ fn in_background<R: Copy + Owned>(work: pure fn() -> R) -> R {
 }
 
 // Returns the text up to the next doubtful word, and the question about that word.
-fn next_question(checker: Checker, draft: Draft) -> (Passage, Question?) {
+fn next_question(checker: Checker, memory: Remembered, draft: Draft) -> (Passage, Question?) {
   // The caller is never asked about a word that it has taught, or that's in the dictionary.
   claim if result.1 is some(question) {
     not checker.taught.has(question.doubt.word)
@@ -113,7 +116,8 @@ fn next_question(checker: Checker, draft: Draft) -> (Passage, Question?) {
 
   passage = draft.next_passage(checker)
   doubt = passage.doubt else return (passage, none)
-  question = Question { suggestions: suggest.corrections(checker, doubt.word), doubt }
+  suggestions = suggest.corrections(checker, doubt.word, memory.get(doubt.word))
+  question = Question { suggestions, doubt }
   (passage, question)
 }
 
@@ -122,7 +126,7 @@ spec fn is_about_first(question: Question, unknown: [Word]) -> Bool {
 }
 
 // Hands the search to another thread, and moves the draft on to what it found.
-fn await_question(checker: Checker, edit draft: Draft) -> Question? {
+fn await_question(checker: Checker, memory: Remembered, edit draft: Draft) -> Question? {
   spec open = (old draft).open_words(checker, (old draft).position)
   claim if succeeds {
     match result {
@@ -147,7 +151,7 @@ fn await_question(checker: Checker, edit draft: Draft) -> Question? {
   claim draft.text() == (old draft).text() and identical(draft.settled, (old draft).settled)
   claim draft.has_history_of(old draft)
 
-  (passage, question) = in_background(() => next_question(checker, draft))
+  (passage, question) = in_background(() => next_question(checker, memory, draft))
   draft.advance(passage)
   question
 }
@@ -163,7 +167,7 @@ fn await_text(draft: Draft) -> List<u8> {
 // after that where the last answer left the draft.
 spec fn is_due_at(from: Size) -> Bool {
   (ask never called and from == 0)
-    or (last ask(_, _, answered, _, _) returned :go_on and from == answered.position)
+    or (last ask(_, _, answered, _, _, _) returned :go_on and from == answered.position)
 }
 
 // Asks about each doubtful word in turn, and then sends the document back.
@@ -171,6 +175,7 @@ fn review(
   edit connection: Connection,
   dictionary: Dictionary,
   edit taught: Learned,
+  edit memory: Remembered,
   document: [u8],
 ) {
   // What's sent back is a draft of the document, which only the caller's answers have changed.
@@ -186,31 +191,31 @@ fn review(
 
   // It's sent once, after the last question.
   claim if succeeds { protocol.send_document.calls.size == 1 }
-  claim before ask(_, _, _, _, _) { protocol.send_document never called }
+  claim before ask(_, _, _, _, _, _) { protocol.send_document never called }
 
   // Each question is about the next unknown word that isn't settled, and no suggestion has one.
-  claim before ask(_, question, draft, known, _) {
+  claim before ask(_, question, draft, known, _, _) {
     spec checker = Checker { dictionary, taught: known }
     any from: Size {
       is_due_at(from) and is_about_first(question, draft.open_words(checker, from))
     }
   }
 
-  claim before ask(_, question, _, known, _) {
+  claim before ask(_, question, _, known, _, _) {
     every suggestion in question.suggestions {
       Checker { dictionary, taught: known }.unknown_words(suggestion.text, 0).is_empty()
     }
   }
 
   // They follow the word's capitalization.
-  claim before ask(_, question, _, _, _) {
+  claim before ask(_, question, _, _, _, _) {
     every suggestion in question.suggestions {
       suggest.is_written_like(question.doubt.word, suggestion.text)
     }
   }
 
   // Its offsets hold the word that it shows, in the document as that was sent.
-  claim before ask(_, question, draft, _, _) {
+  claim before ask(_, question, draft, _, _, _) {
     draft.original == document
       and draft.prose == prose.of(document)
       and draft.position == question.doubt.start
@@ -232,7 +237,7 @@ fn review(
   }
 
   // No question is about a word that was learned, in this review or before it.
-  claim before ask(_, question, _, _, _) {
+  claim before ask(_, question, _, _, _, _) {
     if learned.key_of(question.doubt.word) returns key {
       not (old taught).has_key(key) and not was_taught(key)
     }
@@ -246,7 +251,7 @@ fn review(
     invariant is_due_at(draft.position) and draft.original == document and draft.prose == text
     invariant has_learned_since(old taught, taught)
 
-    question = await_question(Checker { dictionary, taught }, edit draft) else break
+    question = await_question(Checker { dictionary, taught }, memory, edit draft) else break
     prove not taught.has(question.doubt.word)
     prove every suggestion in question.suggestions {
       suggest.is_written_like(question.doubt.word, suggestion.text)
@@ -256,9 +261,12 @@ fn review(
       Checker { dictionary, taught }.unknown_words(suggestion.text, 0).is_empty()
     }
 
-    if ask(edit connection, question, edit draft, edit taught, dictionary) is :stop { break }
+    if ask(edit connection, question, edit draft, edit taught, dictionary, edit memory) is :stop {
+      break
+    }
   }
 
+  memory.make_final()
   protocol.send_document(edit connection, await_text(draft))
 }
 
@@ -271,6 +279,7 @@ fn ask(
   edit draft: Draft,
   edit taught: Learned,
   dictionary: Dictionary,
+  edit memory: Remembered,
 ) -> Next {
   proved require draft.stands_at(question.doubt)
 
@@ -303,11 +312,29 @@ fn ask(
     invariant identical(draft, old draft) and learned.add_key never called
 
     answer = read_answer(edit connection)
-    return carry_out(answer, question, edit draft, edit taught, dictionary) catch Refusal(refusal) {
+    next = carry_out(answer, question, edit draft, edit taught, dictionary) catch Refusal(refusal) {
       refuse(edit connection, refusal)
       continue
     }
+
+    match answer {
+      :once(choice) | :all(choice) => remember(edit memory, choice, question)
+      :undo => memory.undo(draft.position)  // The draft is back at that answer's word.
+      :learn | :finish => {}
+    }
+
+    return next
   }
+}
+
+fn remember(edit memory: Remembered, choice: Choice, question: Question) {
+  source: Source = match choice {
+    :pick(number) => question.suggestions[number - 1].source
+    :replace(text) => suggest.typed_source(text, question.doubt.word) else return
+    :exact(_) | :skip => return
+  }
+
+  memory.put(question.doubt.start, question.doubt.word, source)
 }
 
 // A slip doesn't end the session here, since the caller would lose its corrections.
