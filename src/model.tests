@@ -25,7 +25,8 @@ type Piece =
   | fenced_code
   | not_utf8
 
-// `typed` is what "REPLACE dog" should put in the piece's place.
+// `typed` is what "REPLACE dog" should put in the piece's place. "dog" isn't in the dictionary, so
+// it's never offered again. offers.tests models the corrections that are.
 fn Piece.describe(self) -> (List<u8>, Meaning) {
   match self {
     :stem => ("Sheep", :fine)
