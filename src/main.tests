@@ -611,6 +611,26 @@ test "answers with ALL are remembered, and take each occurrence's apostrophe" wi
   ])
 }
 
+test "a session remembers corrections for 10,000 words" with scenarios {
+  slips = List.filled_by(10_001, n => {
+    "zqzq" + [n / 676, n / 26 % 26, n % 26].map(i => "{Char(u8('a' + i))}").join("")
+  })
+
+  with_sample_dictionary(() => {
+    begin("ann")
+    expect review("ann", slips.join(" ")) == "UNKNOWN 0 zqzqaaa\n"
+    for n in 100..=10_000 by 100 {
+      expect send("ann", "REPLACE cat\n".repeat(100)).ends_with("UNKNOWN {8 * n} {slips[n]}\n")
+    }
+
+    expect send("ann", "REPLACE cat\n") == done("cat ".repeat(10_001).trim())
+    expect review("ann", "zqzqoup zqzqouq zqzqaaa zqzqaaa") == "UNKNOWN 0 zqzqoup: cat\n"
+    expect send("ann", "SKIP\n") == "UNKNOWN 8 zqzqouq\n"
+    expect send("ann", "SKIP\n") == "UNKNOWN 16 zqzqaaa: cat\n"
+    expect send("ann", "REPLACE dog\n") == "UNKNOWN 24 zqzqaaa: dog\n"
+  })
+}
+
 test "an answer that's refused as too large isn't remembered" with scenarios {
   expect_replies("zq qz qz {"zq ".repeat(2095)}", "UNKNOWN 0 zq\n", [
     ("ALL EXACT {"x".repeat(4001)}", "UNKNOWN 3 qz\n"),

@@ -137,6 +137,38 @@ fn most_learned(edit caller: Connection) {
   expect_document(edit caller, taught[..2048].join(" "))
 }
 
+// Fills the session's memory with the longest words and corrections, and then frees one place.
+fn most_remembered(edit caller: Connection) {
+  slips = List.filled_by(10_002, n => n.to_radix(2, 128).replace("0", "c").replace("1", "d"))
+  phrase = "{"cat ".repeat(31)}cats"
+  send_document(edit caller, slips.join(" "))
+  expect_line(edit caller, "UNKNOWN 0 ")
+  for _ in 0..10_000 {
+    expect_quick_reply(edit caller, "REPLACE {phrase}", "UNKNOWN")
+  }
+
+  for answer in ["UNDO", "EXACT {phrase}", "REPLACE {phrase}"] {
+    expect_quick_reply(edit caller, answer, "UNKNOWN")
+  }
+
+  caller.send("REPLACE {phrase}\n")
+  expect_document(edit caller, List.filled(slips.size, phrase).join(" "))
+  for (n, offer) in [(0, ": {phrase}"), (9999, ""), (10_000, ": {phrase}"), (10_001, "")] {
+    send_document(edit caller, slips[n])
+    if read_line(edit caller) != "UNKNOWN 0 {slips[n]}{offer}" { panic("wrong offer for word {n}") }
+    caller.send("SKIP\n")
+    expect_document(edit caller, slips[n])
+  }
+}
+
+// A session that remembers a correction also looks each unknown word up among those.
+fn largest_word_after_correcting(edit caller: Connection) {
+  send_document(edit caller, "cc c{"\u{301}\u{323}".repeat((1 << 20) - 1)}")
+  expect_line(edit caller, "UNKNOWN 0 cc")
+  expect_quick_reply(edit caller, "REPLACE cat", "UNKNOWN 3 c")
+  expect_quick_reply(edit caller, "ALL REPLACE cat", "DONE 7")
+}
+
 fn expect_quick_reply(edit caller: Connection, command: Str, start: Str) {
   started = Clock.monotonic()
   caller.send("{command}\n")
@@ -271,6 +303,12 @@ fn main() {
 
   with_session(port, "the largest correction", caller => largest_correction(edit caller))
   with_session(port, "the most learned", caller => most_learned(edit caller))
+  with_session(port, "the most remembered", caller => most_remembered(edit caller))
+  with_session(
+    port,
+    "a word too long to remember",
+    caller => largest_word_after_correcting(edit caller),
+  )
   with_session(port, "the most occurrences", caller => most_occurrences(edit caller))
   with_session(port, "the most spellings", caller => most_spellings(edit caller))
   with_session(port, "a long way back", caller => long_way_back(edit caller))
