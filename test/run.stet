@@ -23,6 +23,8 @@ fn write_dictionary() {
   io.make_folders("words")
   io.save("words/en.aff", "PFX U Y 1\nPFX U 0 un\nSFX S Y 2\nSFX S 0 s\nSFX S 0 ing\n")
   io.save("words/en.dic", dic)
+  io.save("words/tiny.aff", "")
+  io.save("words/tiny.dic", "2\ncat\ncats\n")
 }
 
 fn read_line(edit caller: Connection) -> Text { caller.read_line(8 << 20).utf8_lossy() }
@@ -141,6 +143,7 @@ fn most_learned(edit caller: Connection) {
 fn most_remembered(edit caller: Connection) {
   slips = List.filled_by(10_002, n => n.to_radix(2, 128).replace("0", "c").replace("1", "d"))
   phrase = "{"cat ".repeat(31)}cats"
+  expect_quick_reply(edit caller, "USE tiny", "OK")  // Searching en so often takes ten seconds.
   send_document(edit caller, slips.join(" "))
   expect_line(edit caller, "UNKNOWN 0 ")
   for _ in 0..10_000 {
