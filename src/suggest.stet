@@ -109,6 +109,15 @@ pub fn corrections(checker: Checker, word: Str, latest: Source? = none) -> List<
   claim every suggestion in result { is_written_like(word, suggestion.text) }
   claim result.size <= max_suggestions
 
+  // The latest correction leads if it may be offered, and picking it would remember the same one.
+  claim if latest is some(source) and offer_again(checker, source, word) is some(again) {
+    result.first() == Suggestion { text: again.text, source }
+  }
+
+  claim every j in 0..result.size {
+    every i in 0..j { result[i].text != result[j].text }
+  }
+
   var suggestions = List<Suggestion>()
   first = if latest is some(source) { offer_again(checker, source, word) } else { none }
   if first is some(again) { suggestions.push(again) }

@@ -52,6 +52,11 @@ fn serve_commands(edit connection: Connection, catalog: Catalog) {
   claim Learned.new.calls.size <= 1
   claim never uses learned.add_key except [carry_out]
 
+  // The same goes for its corrections, which only its own caller's answers change.
+  claim Remembered.new.calls.size <= 1
+  claim never uses Remembered.put except [ask]
+  claim never uses Remembered.undo except [ask]
+
   // Each review starts with all the words that this caller has taught, and with no others.
   claim before review(_, _, known, _, _) {
     every key: Text { known.has_key(key) == was_taught(key) }
@@ -305,6 +310,16 @@ fn ask(
   claim if succeeds and result is :go_on {
     draft.position == question.doubt.end() or last read_answer returned :undo
   }
+
+  // Only a PICK or a REPLACE that was carried out is remembered, for the word that was shown.
+  claim before Remembered.put(_, offset, word, _) {
+    offset == question.doubt.start
+      and word == question.doubt.word
+      and last carry_out(answer, _, _, _, _) returned _
+      and answer is :once(:pick(_) | :replace(_)) | :all(:pick(_) | :replace(_))
+  }
+
+  claim before Remembered.undo(_, _) { last carry_out(:undo, _, _, _, _) returned _ }
 
   connection.send(question.line())
   loop {
