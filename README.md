@@ -78,6 +78,22 @@ A line may have 4 KiB, a document 4 MiB, its corrected version 8 MiB, and a sess
 a document, and may be silent for one of them at a time. The 8 MiB counts every approved replacement,
 even those further on, and an `ALL` whose whole result would be over it changes nothing.
 
+## Remembered corrections
+Once a word has been corrected with `PICK` or `REPLACE`, with or without `ALL`, its latest correction
+is suggestion 1 whenever it's questioned again, until the connection closes. The usual suggestions
+follow without repeating it, up to eight in all. Words are the same if `LEARN` treats them so.
+
+- It takes each occurrence's capitals and apostrophes. Like any suggestion, it isn't offered where
+  the checker would question it, or if it has a `NOSUGGEST` word.
+- Typed text counts only if it's words with single spaces between them, in 128 bytes at most.
+- Typed capitals are kept, unless lower case would have given the same replacement. So `Phone` for
+  `Fone` is remembered as `phone`.
+- Picking it, other text, other answers and refused answers leave it as it was. `UNDO` brings back
+  what was remembered before the answer.
+- A session remembers corrections for 10,000 words. After that, answers still work and those words'
+  corrections still change, but no word is added.
+- A word of over 128 bytes gets no suggestions, and is never added.
+
 ## Fenced blocks
 Three or more backticks or tildes open a block of code only if a later line closes it. Otherwise
 their line is prose. In a quote, a block ends with the quote, closed or not. A heading's underline
@@ -126,6 +142,11 @@ Proved, for every input on which the server doesn't panic or run out of memory:
   changes none of those. That the question has the same suggestions again is only tested.
 - **Learning.** A session's learned words are exactly those that its own caller taught with `LEARN`,
   and no question is about one of them. Which spellings count as the same word is only tested.
+- **Remembering.** A correction is stored only after its own caller's `PICK` or `REPLACE` has been
+  carried out, and only for the word that was shown. Storing it changes no other word's, and does
+  nothing for a new word at one of the two limits. No two suggestions are identical. Which text is
+  stored, that each such answer is stored and then offered first, and that `UNDO` takes back the
+  right one, are only tested.
 - **Affixes.** A dictionary's words are exactly its stems (but those that need an affix), and what
   they make with the prefixes and suffixes that their own flags allow. A rule applies exactly when
   the stem meets its condition, has what it strips, and would keep a letter. A condition is read as
@@ -152,10 +173,11 @@ Only tested:
   dictionaries in each style of flags, and compares them with a model that takes affixes off.
 - Which suggestions are offered and in what order, that a review uses the dictionary that was
   chosen, and the limits. No claim says that any is offered. Generated sessions are compared with a
-  plain model (src/model.tests), and test/run.stet sends the largest inputs to the built server.
+  plain model (src/model.tests, and src/offers.tests for what's remembered), and test/run.stet sends
+  the largest inputs to the built server.
 
 ## The code
 src/talk.stet holds the conversation, and protocol.stet its wire format. hunspell, affix and
 dictionary make the words. prose, code, addresses and words find what to check, checker decides, and
 suggest, lexicon and distance propose corrections. draft applies them and takes them back, and
-repeats finds what an `ALL` settles.
+repeats finds what an `ALL` settles. learned and remembered keep a session's words and corrections.

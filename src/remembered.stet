@@ -5,9 +5,9 @@ import ./suggest { Source }
 
 const max_words = 10_000
 
-// No longer spelling is the same word as one that's short enough to be added. With its accents
-// taken apart, that has at most two characters for each byte, and each may be spelled in four bytes
-// and a soft hyphen. Making the key of a 4 MiB word would hold up the other sessions.
+// The longest way to spell a word that's short enough to be added. With its accents taken apart,
+// such a word has at most two characters for each byte, and each may be spelled in four bytes and a
+// soft hyphen. Making the key of a 4 MiB word would hold up the other sessions.
 const max_spelling_size = lexicon.max_word_size * 2 * (4 + 2)
 
 // What the answer at `offset` in the document did to an entry. `earlier` is none if it added it.
