@@ -122,50 +122,55 @@ At that size a question takes about a millisecond, and a 4 MiB document a fracti
 
 ## What's proved, and what isn't
 Proved, for every input on which the server doesn't panic or run out of memory:
-- **Questions.** Each is about the first word of prose that isn't in the dictionary, learned or
-  settled, after the last question's or from where `UNDO` went back to.
-  A document comes back only at `FINISH`, or when no such word is left. A run of the letters A to Z
-  between spaces or punctuation always counts as a word. Which other characters make words, and
-  which parts of a document are prose, are only tested.
-- **Offsets.** The line that's sent shows that word and its offset, and the document, as it was
-  sent, has that word at that offset.
-- **Replacements.** One changes just the bytes of the word that was shown, and a draft that nothing
-  replaces is the original. `PICK`, `REPLACE` and `EXACT` make one unless they're refused, and
-  nothing else does. An answer without `ALL` is refused only for a suggestion that isn't there, with
-  nothing to undo, or at one of the size limits. Reading a command's name and argument is only
+- **Questions.** Each is about the next word of prose that isn't in the dictionary, learned or
+  settled by an `ALL`. A document comes back only at `FINISH`, or when no such word is left. A run of
+  the letters A to Z always counts as a word if it has spaces or ASCII punctuation, other than `'`
+  and `_`, on both sides. Finding any other word, such as `café` or one in curly quotes, is only
   tested.
-- **`ALL`.** It settles only later words of prose that are the same word, unknown and not yet
-  settled, and it never takes the result past 8 MiB. That it finds all of them, that each gets the
-  answer that was given, and that it's refused only when it has to be, are only tested.
+- **Offsets.** A question shows its word and an offset, and the document, as it was sent, has that
+  word at that offset.
+- **Replacements.** A document comes back byte for byte, apart from its replacements. Only `PICK`,
+  `REPLACE` and `EXACT` make one, and they always do unless they're refused. Without `ALL`, it
+  changes just the word that was shown, and an answer is refused only for a suggestion that isn't
+  there, with nothing to undo, or at one of the size limits.
+- **`ALL`.** It settles only later occurrences of the same word that would have been questioned, and
+  it never takes the result past 8 MiB. That it finds all of them, that each gets the answer that
+  was given, and that it's refused only when it has to be, are only tested.
 - **`UNDO`.** It restores the text, the place in it, what's settled and the answers left to take
-  back, just as they were before the answer. It never goes past a `LEARN`, and a refused answer
-  changes none of those. That the question has the same suggestions again is only tested.
+  back, just as they were before the answer. A refused answer changes none of those, and `UNDO`
+  never goes past a `LEARN`. That the question has the same suggestions again is only tested.
 - **Learning.** A session's learned words are exactly those that its own caller taught with `LEARN`,
-  and no question is about one of them. Which spellings count as the same word is only tested.
+  and no question is about one of them.
 - **Remembering.** A correction is stored only after its own caller's `PICK` or `REPLACE` has been
-  carried out, and only for the word that was shown. Storing it changes no other word's, and does
-  nothing for a new word at one of the two limits. No two suggestions are identical. Which text is
-  stored, that each such answer is stored and then offered first, and that `UNDO` takes back the
-  right one, are only tested.
-- **Affixes.** A dictionary's words are exactly its stems (but those that need an affix), and what
+  carried out, and only for the word that was shown. Storing it changes no other word's correction.
+  No word is added if it's over 128 bytes, or if there are 10,000 already. The list of suggestions
+  is made without duplicates. Which text is stored, that each such answer is stored and then offered
+  first, and that `UNDO` takes back the right one, are only tested.
+- **Affixes.** A dictionary's words are exactly its stems (except those that need an affix), and what
   they make with the prefixes and suffixes that their own flags allow. A rule applies exactly when
   the stem meets its condition, has what it strips, and would keep a letter. A condition is read as
-  it's written, and a rule joins only the group with its line's flag. Splitting the files into
-  lines, fields and flags, reading the stems and the groups' headings, and joining letters with
-  their accents before the rules see them, are only tested.
+  it's written, and a rule belongs only to the flag that its line names. The rest of reading the
+  files, including the stems and their flags and accents, is only tested.
 - **Known words.** A dictionary accepts its words as they're listed, capitalized and in capitals,
-  and nothing else. Treating accents and apostrophes alike is only tested.
-- **Capitalization.** Text that's typed without capitals, and each suggestion, is put in capitals
-  for a word in capitals, and gets a first capital for a word that has one, unless it has capitals
-  of its own before any space or apostrophe. A suggestion that only adds a space keeps the word's
-  own letters. What counts as a capital is proved for A to Z, and tested for each other letter of
-  Unicode that has two cases.
+  and nothing else. Working out how a word is written in capitals is only tested.
+- **Capitalization.** Suggestions, and `REPLACE` text that has no capitals, follow the word:
+  - For a word in capitals, such as `TEH`, they're put in capitals.
+  - For a word like `Teh`, they get a first capital, unless they have a capital of their own before
+    any space or apostrophe, as `iPhone` does.
+  - A suggestion that only adds a space keeps the word's own letters instead.
+
+  That a suggestion gains no other capitals is only tested. What counts as a capital is proved for
+  A to Z, and tested for each other letter of Unicode that has two cases.
 
 Checked on every call: each suggestion is searched for unknown words by the review's checker, and
 dropped if that finds one. It's proved that none skips this check, and that the search misses nothing.
 
-Only tested:
-- What counts as an address or as code. It's proved only that passing over them moves nothing.
+Only tested, though the rules above depend on some of it:
+- Reading a command's name and argument.
+- Which spellings count as the same word for `LEARN`, `ALL` and remembered corrections, and that the
+  different ways to write an accent or an apostrophe are treated alike.
+- Which parts of a document are prose, and which are addresses or code. So it isn't proved that every
+  misspelling is questioned, only that passing over an address or code shifts no word's offset.
   src/prose.tests generates documents that have them next to each other, to words and to marks, in
   lists, quotes, headings and tables, with each kind of line ending. src/fences.tests compares the
   fenced blocks that are found with a plain model, and test/run.stet times 4 MiB of unclosed fences.
