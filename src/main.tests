@@ -343,6 +343,10 @@ test "a fence that is left open in a quote marks the rest of the quote" with sce
   expect_questions("> ```\n> zq\n\nteh", [(12, "teh")])
 }
 
+test "backticks don't pair across the rows of a table without outer bars" with scenarios {
+  expect_questions("use | what\n:-- | --:\n` | teh cat\n`wrk` | the other", [(25, "teh")])
+}
+
 test "a document may arrive in parts, and a caller that leaves midway harms nobody" with scenarios {
   with_server(() => {
     begin("ann")
