@@ -90,6 +90,12 @@ These follow from them, or were chosen here:
 - A fence that opens in a quote ends at the first line that isn't quoted as deeply, closed or not.
 - A backtick that isn't closed in its paragraph marks nothing. Each list item, heading, table row
   and deeper quote starts a paragraph.
+- A divider is a line that has, after any quote marks, only `|`, `-`, `:` and blanks, with at least
+  one `|` and one `-`. So `- | -` is one. A table starts at the line just above it, unless that's
+  blank or part of a fenced block.
+- A table ends before a blank line, heading, list item, fence or change of quote depth, even one at
+  its divider. An underline ends it too, but a rule such as `---` or an unclosed fence doesn't. Each
+  of its lines is a row, and a paragraph of its own. A cell doesn't end code.
 - A fence that is quoted more deeply than the opening one, or indented four more columns, is code.
 - Suggestions are dictionary words and learned words within two edits (one, for a word of under four
   letters), and ways to split the word in two. A word of over 128 bytes gets none.

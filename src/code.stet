@@ -8,6 +8,7 @@ const line_ends = ascii_set("\r\n")
 const digits = ascii_set("0123456789")
 const hashes = ascii_set("#")
 const rule_marks = ascii_set(" \t\u{c}-=*_")
+const divider_marks = ascii_set(" \t|-:")
 const byte_order_mark = "\u{feff}"
 
 // A line that begins with three or more backticks or tildes. `label` is the rest of that line.
@@ -103,11 +104,37 @@ fn underlines(line: [u8], title: [u8]) -> Bool {
     and title.trim_end_chars(blanks).utf8_lossy().char_count() <= length
 }
 
+fn is_heading(content: [u8]) -> Bool {
+  content.starts_with("#") and content.get(content.skip(0, hashes)) is none | some(' ' | '\t')
+}
+
 // Whether a line, after its marks, is blank, a rule, a heading or a table's row.
 fn stands_alone(content: [u8]) -> Bool {
-  content.skip(0, rule_marks) == content.size
-    or content[0] == '|'
-    or (content[0] == '#' and content.get(content.skip(0, hashes)) is none | some(' ' | '\t'))
+  content.skip(0, rule_marks) == content.size or content[0] == '|' or is_heading(content)
+}
+
+// Whether the text's first line is one like ":-- | --:", which goes below a table's first row.
+fn starts_with_divider(text: [u8]) -> Bool {
+  start = text.skip(0, margin)
+  end = text.skip(start, divider_marks)
+  text.get(end) is none | some('\r' | '\n')
+    and text[start..end].has('|')
+    and text[start..end].has('-')
+}
+
+fn is_blank(line: [u8]) -> Bool { line[line.skip(0, margin)..].trim().is_empty() }
+
+fn starts_table(line: [u8], below: [u8]) -> Bool {
+  not is_blank(line) and starts_with_divider(below)
+}
+
+// Whether the line is blank, a heading or a list item, or isn't quoted as the table is.
+fn ends_table(line: [u8], table_depth: Int) -> Bool {
+  start = line.skip(0, margin)
+  is_blank(line)
+    or is_heading(line[start..])
+    or (list_mark_end(line, start) is not none and not starts_with_divider(line))
+    or quote_depth(line[..start]) != table_depth
 }
 
 // Two backslashes stand for one, and escape nothing more.
@@ -153,9 +180,11 @@ pub fn without_code(document: [u8]) -> List<u8> {
   strays = find_strays(document[first..])
   var prose = copy document, open: Fence? = none, start = first
   var paragraph_start: Size = 0, paragraph_depth = 0, is_paragraph_over = true
-  var prose_above: [u8] = []  // the line just above, unless that's part of a fenced block
+  var prose_above: [u8] = []    // the line just above, unless that's part of a fenced block
+  var table_depth: Int? = none  // how deeply the table is quoted, while the lines are its rows
   while start < document.size {
     end = start + (document[start..].find_in(line_ends) else document.size - start)
+    next = min(end + if document[end..].starts_with("\r\n") { 2 } else { 1 }, document.size)
     line = document[start..end]
     margin_end = line.skip(0, margin)
     depth = quote_depth(line[..margin_end])
@@ -168,7 +197,16 @@ pub fn without_code(document: [u8]) -> List<u8> {
       if open is not none { prose[start..end].fill(' ') }
       prose_above = if open is none { line } else { [] }
       marks_end = content_start(line)
-      is_alone = open is not none or is_underline or stands_alone(line[marks_end..])
+      is_fence_or_underline = open is not none or is_underline
+      if table_depth is some(quoted) and (is_fence_or_underline or ends_table(line, quoted)) {
+        table_depth = none
+      }
+
+      if open is none and starts_table(line, document[next..]) {
+        table_depth = quote_depth(line[..marks_end])
+      }
+
+      is_alone = is_fence_or_underline or table_depth is not none or stands_alone(line[marks_end..])
       starts_list_item = marks_end > margin_end
       if is_paragraph_over or is_alone or starts_list_item or depth > paragraph_depth {
         blank_out_spans(edit prose[paragraph_start..start])
@@ -179,7 +217,7 @@ pub fn without_code(document: [u8]) -> List<u8> {
       is_paragraph_over = is_alone
     }
 
-    start = end + if document[end..].starts_with("\r\n") { 2 } else { 1 }
+    start = next
   }
 
   blank_out_spans(edit prose[paragraph_start..])

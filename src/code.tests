@@ -71,6 +71,14 @@ test "a fenced block in a quote ends where the quote does" {
   expect left_of("> ```\n> a\n\nb\n\n```\nc\n```\nd") == "b d"
 }
 
+test "a table ends at a heading's underline, and not at a rule or a stray fence" {
+  expect left_of("a\n-|-\nb\n~~~~\n`c\nd` e") == "a -|- b ~~~~ e"
+  line = each("---", "```")
+  expect left_of("a\n-|-\n{line}\n` c\n`d` e") == "a -|- {line} ` c e"
+}
+
+test "a cell doesn't end code" { expect left_of("a\n-|-\nb `c | d` e") == "a -|- b e" }
+
 test "a heading is a paragraph by itself, in a list item or with a tab" {
   expect left_of("- # a `\n  b `c`") == "- # a ` b"
   expect left_of("#\ta `\nb `c`") == "# a ` b"

@@ -270,6 +270,8 @@ fn main() {
     "```1\r",
     "- ```\n",
     "1\n~~~~\n",
+    "`1\n-|\n",
+    "1\n{"-|".repeat(1 << 20)}1\n",
     ever_shorter,
     ever_deeper + "~~~\n".repeat(700_000),
     "~~~1\n".repeat(400_000) + "\t~~~\n".repeat(400_000),
