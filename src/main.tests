@@ -347,6 +347,43 @@ test "backticks don't pair across the rows of a table without outer bars" with s
   expect_questions("use | what\n:-- | --:\n` | teh cat\n`wrk` | the other", [(25, "teh")])
 }
 
+test "code that wraps onto a bar is neither questioned nor changed" with scenarios {
+  document = "The wrk: use `cat wrk\n| grp` to see teh `dgo`"
+  match each(0..2) {
+    0 => expect_questions(document, [(4, "wrk"), (36, "teh")])
+    else => expect_replies(document, "UNKNOWN 4 wrk:", [
+      ("ALL REPLACE work", "UNKNOWN 36 teh:"),
+      ("SKIP", done("The work: use `cat wrk\n| grp` to see teh `dgo`")),
+    ])
+  }
+}
+
+test "code may wrap onto a bar after a table has ended" with scenarios {
+  (bar, teh, wrod) = each(("", 25, 65), ("| ", 31, 73))
+  rows = ["use | what", ":-- | --:", "` | teh cat", "`wrk` | the other"].map(row => "{bar}{row}\n")
+  expect_questions("{rows.join("")}\nSee `a\n| zq` wrod", [(teh, "teh"), (wrod, "wrod")])
+}
+
+test "code may wrap onto a number other than 1" with scenarios {
+  (first, second, offset) =
+    each(("", "10)", 28), ("", "2020.", 30), ("> ", "> 10)", 32), ("- ", "  10)", 32))
+  expect_questions("{first}Use `wrk(a,\n{second} grp` to see teh `dgo`", [(offset, "teh")])
+}
+
+test "a real list item still starts a paragraph" with scenarios {
+  match each(0..2) {
+    0 => expect_questions("Use `wrk(a,\n1) grp` to see teh `dgo`", [
+      (5, "wrk"),
+      (15, "grp"),
+      (32, "dgo"),
+    ])
+    else => expect_questions("9. a ` teh\n10. `wrk` the\n\n    a ` wrod\n11. `zq` the", [
+      (7, "teh"),
+      (34, "wrod"),
+    ])
+  }
+}
+
 test "a document may arrive in parts, and a caller that leaves midway harms nobody" with scenarios {
   with_server(() => {
     begin("ann")
