@@ -2,32 +2,40 @@
 // from parts whose meaning is known, and it searches afresh for the table that a line is in.
 import ./code
 
-table Margin  | text: Str | quote_depth: Int | column: Int {
-  nothing     | ""        | 0                | 0
-  two_spaces  | "  "      | 0                | 2
-  quote       | "> "      | 1                | 2
-  inner_quote | "> >"     | 2                | 3
+table Margin  | text: Str | quote_depth: Int {
+  nothing     | ""        | 0
+  two_spaces  | "  "      | 0
+  tab         | " \t"     | 0
+  quote       | "> "      | 1
+  wide_quote  | ">   "    | 1
+  inner_quote | "> >"     | 2
 }
 
-table Mark    | text: Str | quote_depth: Int {
-  nothing     | ""        | 0
-  bullet      | "- "      | 0
-  quoted_item | "* > "    | 1
-  one         | "1. "     | 0
+table Mark    | text: Str | quote_depth: Int | is_other_number: Bool {
+  nothing     | ""        | 0                | false
+  bullet      | "- "      | 0                | false
+  tab_bullet  | "+\t"     | 0                | false
+  quoted_item | "* > "    | 1                | false
+  one         | "1. "     | 0                | false
+  padded_one  | "01) "    | 0                | false
+  zero        | "0. "     | 0                | true
+  ten         | "10) "    | 0                | true
 }
 
 // A "?" is a place for a backtick.
-table Content  | text: Str {
-  words        | "xa | ?"
-  heading      | "# ?"
-  blank        | ""
-  rule         | "==="
-  divider      | ":-\t| --:| "
-  bare_divider | "-|-"
-  no_bar       | ":-:"
-  no_dash      | ": | :"
-  not_only     | "-|- ?"
-  fence        | "~~~"
+table Content    | text: Str {
+  words          | "xa | ?"
+  bar            | "| ?"
+  heading        | "# ?"
+  blank          | ""
+  rule           | "==="
+  divider        | ":-\t| --:| "
+  barred_divider | "|-|"
+  bare_divider   | "-|-"
+  no_bar         | ":-:"
+  no_dash        | ": | :"
+  not_only       | "-|- ?"
+  fence          | "~~~"
 }
 
 data Line { margin: Margin, mark: Mark, content: Content }
@@ -43,8 +51,8 @@ fn Line.written(self) -> Text {
 // A bullet's dash may be one of a divider's.
 fn Line.is_divider(self) -> Bool {
   match @mark {
-    :nothing => @content is :divider | :bare_divider
-    :bullet => @content is :divider | :bare_divider | :no_dash
+    :nothing => @content is :divider | :barred_divider | :bare_divider
+    :bullet => @content is :divider | :barred_divider | :bare_divider | :no_dash
     else => false
   }
 }
@@ -73,7 +81,24 @@ fn is_row(lines: [Line], at: Size) -> Bool {
 
 fn Line.is_alone(self) -> Bool { @content is :heading | :blank | :rule | :fence }
 
+// How wide the text is on a screen with a tab stop at every fourth column.
+fn width(text: Str) -> Int {
+  var shown = ""
+  for c in text.chars {
+    shown.push_char(if c == '\t' { ' ' } else { c })
+    while c == '\t' and shown.size % 4 != 0 { shown.push(' ') }
+  }
+
+  shown.size
+}
+
 fn Line.goes_on_from(self, first: Line) -> Bool {
+  if @mark.is_other_number {
+    return @content is not :fence
+      and @quote_depth() == first.quote_depth()
+      and width(@margin.text) >= width(first.margin.text + first.mark.text)
+  }
+
   @mark is :nothing and not @is_alone() and @quote_depth() <= first.quote_depth()
 }
 
@@ -126,6 +151,7 @@ test "any two lines, among lines of text, have the paragraphs that the model fin
   for first in lines {
     for second in lines {
       text = plain(second.margin)
+      expect_its_paragraphs([first, second, text])
       expect_its_paragraphs([plain(first.margin), first, second, text, text])
     }
   }
