@@ -26,6 +26,8 @@
 12. Remembering my corrections changes only what's suggested: I'm asked about the same words, and
     nothing is replaced without my answer.
 13. No other session is affected by my corrections.
+14. Marked code is never questioned or changed, wherever its line wraps, and the prose around it is
+    checked.
 
 ## Other rules that a user would notice
 The owner has decided these:
@@ -90,6 +92,9 @@ These follow from them, or were chosen here:
 - A fence that opens in a quote ends at the first line that isn't quoted as deeply, closed or not.
 - A backtick that isn't closed in its paragraph marks nothing. Each list item, heading, table row
   and deeper quote starts a paragraph.
+- Outside a table, a leading `|` doesn't break a paragraph. Nor does a list number other than 1, if
+  it's quoted as deeply as the paragraph, and starts at or beyond the column of the paragraph's first
+  text. There `01` is 1, and a tab goes to the next fourth column. A fence may follow any number.
 - A divider is a line that has, after any quote marks, only `|`, `-`, `:` and blanks, with at least
   one `|` and one `-`. So `- | -` is one. A table starts at the line just above it, unless that's
   blank or part of a fenced block.

@@ -108,9 +108,9 @@ fn is_heading(content: [u8]) -> Bool {
   content.starts_with("#") and content.get(content.skip(0, hashes)) is none | some(' ' | '\t')
 }
 
-// Whether a line, after its marks, is blank, a rule, a heading or a table's row.
+// Whether a line, after its marks, is blank, a rule or a heading.
 fn stands_alone(content: [u8]) -> Bool {
-  content.skip(0, rule_marks) == content.size or content[0] == '|' or is_heading(content)
+  content.skip(0, rule_marks) == content.size or is_heading(content)
 }
 
 // Whether the text's first line is one like ":-- | --:", which goes below a table's first row.
@@ -135,6 +135,31 @@ fn ends_table(line: [u8], table_depth: Int) -> Bool {
     or is_heading(line[start..])
     or (list_mark_end(line, start) is not none and not starts_with_divider(line))
     or quote_depth(line[..start]) != table_depth
+}
+
+// The columns that a line's marks take up, with a tab stop at every fourth.
+fn width(marks: [u8]) -> Int {
+  var column = 0
+  for mark in marks {
+    column += if mark == '\t' { 4 - column % 4 } else { 1 }
+  }
+
+  column
+}
+
+// `start` is the offset of its first line, and `column` is where that line's own text starts.
+data Paragraph { start: Size, quote_depth: Int, column: Int }
+
+// Whether the line starts with a number that's more of this paragraph, even if it looks like a list
+// item's. A list can break in only at 1, but a number that's further left may be a list's next
+// item.
+fn Paragraph.wraps_onto_number(self, line: [u8]) -> Bool {
+  start = line.skip(0, margin)
+  number = line[start..line.skip(start, digits)]
+  not number.is_empty()
+    and number.trim_start_chars("0") != "1"
+    and quote_depth(line[..start]) == @quote_depth
+    and width(line[..start]) >= @column
 }
 
 // Two backslashes stand for one, and escape nothing more.
@@ -179,7 +204,7 @@ pub fn without_code(document: [u8]) -> List<u8> {
   first: Size = if document.starts_with(byte_order_mark) { byte_order_mark.size } else { 0 }
   strays = find_strays(document[first..])
   var prose = copy document, open: Fence? = none, start = first
-  var paragraph_start: Size = 0, paragraph_depth = 0, is_paragraph_over = true
+  var paragraph = Paragraph { start: 0, quote_depth: 0, column: 0 }, is_paragraph_over = true
   var prose_above: [u8] = []    // the line just above, unless that's part of a fenced block
   var table_depth: Int? = none  // how deeply the table is quoted, while the lines are its rows
   while start < document.size {
@@ -196,22 +221,21 @@ pub fn without_code(document: [u8]) -> List<u8> {
       open = if is_underline or strays.has(start - first) { none } else { opening_fence(line) }
       if open is not none { prose[start..end].fill(' ') }
       prose_above = if open is none { line } else { [] }
-      marks_end = content_start(line)
+      is_wrapped = not is_paragraph_over and paragraph.wraps_onto_number(line)
+      marks_end = if is_wrapped { margin_end } else { content_start(line) }
+      marks = line[..marks_end]
       is_fence_or_underline = open is not none or is_underline
       if table_depth is some(quoted) and (is_fence_or_underline or ends_table(line, quoted)) {
         table_depth = none
       }
 
-      if open is none and starts_table(line, document[next..]) {
-        table_depth = quote_depth(line[..marks_end])
-      }
+      if open is none and starts_table(line, document[next..]) { table_depth = quote_depth(marks) }
 
       is_alone = is_fence_or_underline or table_depth is not none or stands_alone(line[marks_end..])
       starts_list_item = marks_end > margin_end
-      if is_paragraph_over or is_alone or starts_list_item or depth > paragraph_depth {
-        blank_out_spans(edit prose[paragraph_start..start])
-        paragraph_start = start
-        paragraph_depth = quote_depth(line[..marks_end])
+      if is_paragraph_over or is_alone or starts_list_item or depth > paragraph.quote_depth {
+        blank_out_spans(edit prose[paragraph.start..start])
+        paragraph = Paragraph { start, quote_depth: quote_depth(marks), column: width(marks) }
       }
 
       is_paragraph_over = is_alone
@@ -220,6 +244,6 @@ pub fn without_code(document: [u8]) -> List<u8> {
     start = next
   }
 
-  blank_out_spans(edit prose[paragraph_start..])
+  blank_out_spans(edit prose[paragraph.start..])
   prose
 }

@@ -20,8 +20,13 @@ test "code may go on to the next line of a list item or a quote, but not to the 
   expect left_of("> a `b\n> c` d") == "> a d"
   expect left_of("- > a `b\n  > c` d") == "- > a d"
   expect left_of("a `b\n-c\n#d\n1.5` e") == "a e"
-  mark = each("-", "1)", ">", "#", "|", "===\n")
+  mark = each("-", "1)", ">", "#", "===\n")
   expect left_of("a `b\n{mark} c` d") == "a `b {mark.trim()} c` d"
+}
+
+test "whatever follows a number that code wraps onto is more of the paragraph" {
+  rest = each("", "> ", "- ", "1. ", "# ")
+  expect left_of("a `b\n{each("2.", "99999999999999999999)")} {rest}\nc` d") == "a d"
 }
 
 test "a backslash that is itself escaped doesn't escape a backtick" {

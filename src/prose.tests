@@ -90,7 +90,7 @@ table Block      | opening: Str     | closing: Str | margin: Str {
   tab_heading    | "#\t"            | "\n"         | ""
   listed_heading | "1) # "          | "\n"         | "   "
   underlined     | "\n1\n~~~~\n"    | "\n\n"       | ""
-  row            | "|"              | "|\n"        | ""
+  row            | "1\n|-|\n|"      | "|\n"        | ""
   indented       | "  "             | "\n\n"       | ""
   after_fence    | "~~~\nxa\n~~~\n" | "\n\n"       | ""
   ornamented     | "\n*~~~* "       | "\n\n"       | ""

@@ -270,6 +270,7 @@ fn main() {
     "```1\r",
     "- ```\n",
     "1\n~~~~\n",
+    "| `1\n2. ",
     "`1\n-|\n",
     "1\n{"-|".repeat(1 << 20)}1\n",
     ever_shorter,
