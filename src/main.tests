@@ -384,6 +384,32 @@ test "a real list item still starts a paragraph" with scenarios {
   }
 }
 
+// Skips the only question, in a session whose dictionary has these files.
+fn expect_one_question(aff: Str, dic: Str, document: Str, question: Str) {
+  scenarios.run(
+    main,
+    settings: ["--listen", "127.0.0.1:8090", "--dictionaries", "words"],
+    files: [("words/en.aff", aff.bytes), ("words/en.dic", dic.bytes)],
+    scene: () => {
+      begin("ann")
+      expect review("ann", document).trim().cut(':').0 == question
+      expect send("ann", "SKIP\n") == done(document)
+    },
+  )
+}
+
+test "a condition may list two vowel signs in either order" with scenarios {
+  signs = each("\u{9c7}\u{9be}", "\u{9be}\u{9c7}")
+  (opening, question) = each(("[^", "UNKNOWN 0 মার"), ("[", "UNKNOWN 10 আলোর"))
+  aff = "SFX A Y 1\nSFX A 0 র {opening}{signs}]"
+  expect_one_question(aff, "2\nমা/A\nআলো/A", "মার আলোর", question)
+}
+
+test "a letter and its accent are one choice in a condition" with scenarios {
+  aff = "SFX A Y 1\nSFX A 0 s [e\u{301}]"
+  expect_one_question(aff, "2\ncafé/A\ncake/A", "cafés cakes", "UNKNOWN 7 cakes")
+}
+
 test "a document may arrive in parts, and a caller that leaves midway harms nobody" with scenarios {
   with_server(() => {
     begin("ann")
