@@ -229,3 +229,66 @@ test "a stem and an affix may each have a part of any letter" {
     parsed.accepts("q{letter}s") and parsed.accepts("p{letter}q")
   })
 }
+
+// Each character that Unicode composes from two others, after those two.
+fn compositions() -> List<(Char, Char, Char)> {
+  compound_letters().filter_map(letter => {
+    parts = unicode.nfd(letter).char_list()
+    whole = letter.char_list()[0]
+    for at in 1..parts.size {
+      if [parts[..at], parts[at..]].map(
+        half => unicode.nfc(half.map(c => "{c}").join("")).char_list()
+      ) is [[first], [second]] and unicode.compose_chars(first, second) == whole {
+        return (first, second, whole)
+      }
+    }
+
+    none
+  })
+}
+
+// Unicode sorts the accents on a letter by their classes, and U+0345 has the last class.
+fn is_accent(c: Char) -> Bool { unicode.nfd("\u{345}{c}") == "{c}\u{345}" }
+
+// Whether the two are parts of one letter, and not choices. Korean's syllables count as letters.
+fn is_one_letter(first: Char, second: Char) -> Bool {
+  is_sign = unicode.category(first) is :nonspacing_mark | :spacing_mark
+  (is_accent(second) and not is_sign) or unicode.script(first) is :hangul
+}
+
+// For each of the letters, whether a stem that starts and ends in it takes a prefix and a suffix.
+fn meeting(condition: Str, letters: [Char]) -> List<(Bool, Bool)> {
+  aff = "PFX P Y 1\nPFX P 0 p1 {condition}\nSFX S Y 1\nSFX S 0 1s {condition}"
+  letters.map(letter => {
+    stem = "{letter}1{letter}"
+    parsed = hunspell.parse(aff, "1\n{stem}/PS")
+    (parsed.accepts("p1{stem}"), parsed.accepts("{stem}1s"))
+  })
+}
+
+test "brackets have just the choices that are written, in any order, whichever would compose" {
+  (opening, is_listed_taken) = each(("[", true), ("[^", false))
+  for (first, second, whole) in compositions() {
+    letters = [first, second, whole, 'q']
+    (choices, listed): (List<Text>, List<Char>) = if is_one_letter(first, second) {
+      (["{first}{second}", "e\u{301}", "q"], [whole, 'é', 'q'])
+    } else {
+      (["{first}", "{second}", "q"], [first, second, 'q'])
+    }
+
+    expected = letters
+      .map(letter => listed.has(letter) == is_listed_taken)
+      .map(is_taken => (is_taken, is_taken))
+    for [a, b, c] in [[0, 1, 2], [0, 2, 1], [1, 0, 2], [1, 2, 0], [2, 0, 1], [2, 1, 0]] {
+      condition = "{opening}{choices[a]}{choices[b]}{choices[c]}]"
+      expect (condition, meeting(condition, letters)) == (condition, expected)
+    }
+  }
+}
+
+test "outside brackets, a condition's parts compose as a stem's do" {
+  for (first, second, whole) in compositions() {
+    condition = "{first}{second}[1]{first}{second}"
+    expect (condition, meeting(condition, [whole])) == (condition, [(true, true)])
+  }
+}
