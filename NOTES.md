@@ -28,6 +28,8 @@
 13. No other session is affected by my corrections.
 14. Marked code is never questioned or changed, wherever its line wraps, and the prose around it is
     checked.
+15. The order of the choices between a condition's brackets never changes which words pass, so long
+    as each letter keeps its accents.
 
 ## Other rules that a user would notice
 The owner has decided these:
@@ -65,7 +67,10 @@ These follow from them, or were chosen here:
 - A learned word passes with any of `i`, `ı`, `I` and `İ`.
 - Curly and straight apostrophes are the same, and so are composed and decomposed accents. Soft
   hyphens are ignored. A suggestion has a curly apostrophe if the word had one.
-- An affix rule sees `é` as one letter, so a condition can't name just its accent.
+- An affix rule sees `é` as one letter, so a condition can't name just its accent. But an accent
+  that Unicode doesn't compose with its letter is seen apart from it, as it's written.
+- Between a condition's brackets, each vowel sign as written is a choice of its own. So is a length
+  mark, such as Tamil's U+0BD7. A Korean syllable is one letter there, composed or not.
 - A correction with capitals of its own keeps them: `Iphone` becomes `iPhone`, and `paris` `Paris`.
 - A lone capital, or a mixture such as `TEh` or `tEH`, passes on only the case of its first letter.
   A first capital goes after any opening marks, as in `'Tis`, but not after a digit.

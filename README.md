@@ -148,9 +148,12 @@ Proved, for every input on which the server doesn't panic or run out of memory:
   first, and that `UNDO` takes back the right one, are only tested.
 - **Affixes.** A dictionary's words are exactly its stems (except those that need an affix), and what
   they make with the prefixes and suffixes that their own flags allow. A rule applies exactly when
-  the stem meets its condition, has what it strips, and would keep a letter. A condition is read as
-  it's written, and a rule belongs only to the flag that its line names. The rest of reading the
-  files, including the stems and their flags and accents, is only tested.
+  the stem, with any suffix that's on it, meets its condition, has what it strips, and would keep a
+  letter. A rule belongs only to the flag that its line names. Once a condition's letters have been
+  composed, each letter, dot or pair of brackets in it is read as one test, in order. Composing them
+  is only tested, and so it's only tested that a letter keeps its accents, that vowel signs between
+  brackets stay apart, and that their order makes no difference. So is the rest of reading the files,
+  including the stems and their flags and accents.
 - **Known words.** A dictionary accepts its words as they're listed, capitalized and in capitals,
   and nothing else. Working out how a word is written in capitals is only tested.
 - **Capitalization.** Suggestions, and `REPLACE` text that has no capitals, follow the word:

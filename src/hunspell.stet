@@ -101,6 +101,23 @@ fn parse_condition(text: Str) -> List<LetterTest> {
   tests
 }
 
+// Composes a condition's letters as a stem's are. But between brackets each vowel sign is a choice
+// of its own, so it mustn't join its neighbor as it would in a word.
+fn compose_condition(text: Str) -> Text {
+  var composed = "", run = "", is_in_brackets = false
+  for c in text.chars {
+    if c is '[' | ']' { is_in_brackets = c == '[' }
+    if is_in_brackets and writing.is_vowel_sign(c) {
+      composed.add("{writing.compose(run)}{c}")
+      run.clear()
+    } else {
+      run.push_char(c)
+    }
+  }
+
+  composed + writing.compose(run)
+}
+
 fn parse_letters(field: Str) -> Text {
   if field == "0" { "" } else { writing.compose(field) }
 }
@@ -133,7 +150,7 @@ fn Affixes.add_rule(edit self, fields: [Str]) {
       and rules.last() is some(rule)
       and rules == group.rules + [rule]
       and (rule.strip, rule.add) == (parse_letters(strip), parse_letters(add))
-      and spells(writing.compose(fields.get(4) else ".").char_list(), rule.condition)
+      and spells(compose_condition(fields.get(4) else ".").char_list(), rule.condition)
   }
 
   [directive, flag, strip, add, ..] = fields else fail bad_line("expected another affix rule")
@@ -143,7 +160,7 @@ fn Affixes.add_rule(edit self, fields: [Str]) {
   }
 
   if add.has('/') { fail bad_line("an affix can't have flags of its own") }
-  condition = parse_condition(writing.compose(fields.get(4) else "."))
+  condition = parse_condition(compose_condition(fields.get(4) else "."))
   @groups[last].rules.push(Rule { strip: parse_letters(strip), add: parse_letters(add), condition })
   @rules_owed -= 1
 }

@@ -81,6 +81,18 @@ pub fn compose(text: Str) -> Text {
   composed + normalize(run)
 }
 
+// Accents are the marks that scripts share, and the two nuktas that compose with a letter. Any
+// other mark counts as a vowel sign, which is harmless for those like a virama, that join no
+// letter.
+pub fn is_vowel_sign(c: Char) -> Bool {
+  match c {
+    '\u{93c}' | '\u{110ba}' => false
+    '\u{16d63}'..='\u{16d6a}' => true  // Unicode lists Kirat Rai's vowel signs as letters.
+    else => unicode.category(c) is :nonspacing_mark | :spacing_mark
+      and unicode.script(c) is not :inherited
+  }
+}
+
 // Returns the form in which a word in capitals is compared. Some, like "ΐ", come apart in capitals.
 pub fn shout(word: Str) -> Text { normalize(unicode.upper(word)) }
 
