@@ -410,6 +410,15 @@ test "a letter and its accent are one choice in a condition" with scenarios {
   expect_one_question(aff, "2\ncafé/A\ncake/A", "cafés cakes", "UNKNOWN 7 cakes")
 }
 
+test "a word after a slash is checked, with marks between the slash and another" with scenarios {
+  document = "a cat³/yaer, „yes“/wrod, 「yes」/teh, Word®/dgo"
+  expect_questions(document, [(8, "yaer"), (24, "wrod"), (40, "teh"), (52, "dgo")])
+}
+
+test "a path may be in quotes, or follow a placeholder" with scenarios {
+  expect_questions("see „/zq/zq“ and 「/zq」 or \{the}/zq or <the>/zq", [])
+}
+
 test "a document may arrive in parts, and a caller that leaves midway harms nobody" with scenarios {
   with_server(() => {
     begin("ann")
