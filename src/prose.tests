@@ -308,6 +308,43 @@ test "a rate is prose, in any currency" {
   }
 }
 
+fn all_with(property: Str) -> List<Char> {
+  ranges = unicode.property_ranges(property) else panic("Unicode has this property")
+  var found = List<Char>()
+  for range in ranges.chunks(2) {
+    for code in range[0]..=range[1] { found.push(Char.of(u32(code)) else continue) }
+  }
+
+  found
+}
+
+fn closing_marks() -> List<Char> {
+  ornaments = "❛❜\u{275d}\u{275e}❟❠❮❯🙶🙷🙸".char_list()
+  quotes = all_with("Quotation_Mark") + all_with("Pi") + all_with("Pf") + ornaments
+  brackets = all_with("Pe").filter(c => c != '}')
+  quotes + brackets + "⁰¹²³⁴⁵⁶⁷⁸⁹₀₁₂₃₄₅₆₇₈₉®™©".char_list()
+}
+
+test "closing marks, in any script, don't change whether a slash starts a path" {
+  (before, expected) =
+    each(("teh", "teh teh"), ("`xa`", "teh"), ("9", "teh"), ("", ""), ("teh ", "teh"))
+  marks = closing_marks()
+  for first in marks {
+    for second in [""] + marks.map(mark => "{mark}") {
+      document = "{before}{first}{second}/teh"
+      expect words_of(document) == (document, expected)
+    }
+  }
+}
+
+test "a path may follow a placeholder, or a bracket that opens after a word" {
+  quotes = closing_marks()
+  for mark in ['}', '>'] + all_with("Ps").filter(c => not quotes.has(c)) {
+    document = "teh{mark}/xa"
+    expect words_of(document) == (document, "teh")
+  }
+}
+
 // Whether `line`, just below `above`, is read as an underline or as an opening fence.
 fn role_of(line: Str, above: [u8], layout: Layout) -> Text {
   lines = concat([above, "\n{line}\nteh `xa`\n\n1\n{"~".repeat(20)}\nÉte’s"])
