@@ -85,7 +85,9 @@ These follow from them, or were chosen here:
 - In `[label]: target`, the target has a slash, or starts with `#` or `<`, and only a title follows
   it on its line. Anything else there is prose, even a lone word.
 - A slash that follows a word, code, a currency sign or `°` doesn't start a path, even with closing
-  marks between them. So both words of `**yes**/no` are checked.
+  marks between them. So both words of `**yes**/no` are checked. Those marks are `* _ ~ . ? ! % + #`,
+  `-`, `®`, `™`, `©`, any quotation mark, any raised or lowered digit, and any closing bracket but `}`
+  and `>`.
 - A document's lines may end in LF, CR LF or CR, and it may start with a byte order mark.
 - A line is an underline if it's four or more tildes from the first column, with only spaces or tabs
   after them, just below a line that isn't blank, is no part of a fenced block, and has no more

@@ -10,8 +10,8 @@ const blanks = ascii_set(" \t")
 // With the bracket among these, no stretch of text is scanned for more than one label.
 const target_enders = ascii_set(" \t\r\n]")
 
-// What may come between a word and a slash, as in "**yes**/no" and "C++/Java".
-const trailing_marks = "*_~\"')].?!%+#-’”»".char_list()
+// The quotation marks that Unicode lists as opening brackets, other punctuation or symbols.
+const other_quotes = "\"'\u{ff02}＇‚„⹂「『｢\u{301d}﹁﹃❛❜\u{275d}\u{275e}❟❠❮🙶🙷🙸".char_list()
 
 // Prose runs up to an address, with no space, in "see--a.org", "so...a.org" and "see:http://a.org".
 // It resumes in "U.S.-based". But a path may have dashes and dots of its own.
@@ -149,6 +149,17 @@ fn character_before(text: [u8], end: Size) -> Size {
 
 fn is_unit(c: Char) -> Bool { c == '°' or unicode.category(c) is :currency_symbol }
 
+// Whether it may come between a word and a slash, as in "**yes**/no", "C++/Java" and "m³/year".
+fn is_trailing_mark(c: Char) -> Bool {
+  match c {
+    '}' => false  // "${HOME}/bin" is a path, and so is "<dir>/bin".
+    '*' | '_' | '~' | '.' | '?' | '!' | '%' | '+' | '#' | '-' | '®' | '™' | '©' => true
+    '⁰' | '¹' | '²' | '³' | '⁴'..='⁹' | '₀'..='₉' => true
+    else => other_quotes.has(c)
+      or unicode.category(c) is :initial_punctuation | :final_punctuation | :close_punctuation
+  }
+}
+
 // Whether a word, a unit as in "€/month", or something that was blanked out comes before the slash.
 fn follows_word(text: [u8], document: [u8], slash: Size) -> Bool {
   var end = slash
@@ -156,7 +167,7 @@ fn follows_word(text: [u8], document: [u8], slash: Size) -> Bool {
     if text[end - 1] != document[end - 1] { return true }
     end = character_before(text, end)
     (c, _) = text.decode_char(end) else return true  // It may be a letter in another encoding.
-    if not trailing_marks.has(c) {
+    if not is_trailing_mark(c) {
       return is_unit(c) or words.character_at(text, end).0 is not :other
     }
   }

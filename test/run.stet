@@ -263,6 +263,7 @@ fn main() {
     "\\",
     "/1--",
     "1{"*".repeat(1 << 20)}/1 ",
+    "1{"³“".repeat(1 << 18)}/1 ",
     wide_fence,
     long_run,
     unclosed_runs,
