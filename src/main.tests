@@ -419,6 +419,10 @@ test "a path may be in quotes, or follow a placeholder" with scenarios {
   expect_questions("see „/zq/zq“ and 「/zq」 or \{the}/zq or <the>/zq", [])
 }
 
+test "a name may have several underscores in a row" with scenarios {
+  expect_questions("my__wrk card__titel a___zq __wrod__", [(29, "wrod")])
+}
+
 test "a document may arrive in parts, and a caller that leaves midway harms nobody" with scenarios {
   with_server(() => {
     begin("ann")
