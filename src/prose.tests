@@ -345,6 +345,18 @@ test "a path may follow a placeholder, or a bracket that opens after a word" {
   }
 }
 
+test "a run of underscores counts as one does, whatever is around it" {
+  parts = ["", "teh", "É", "9", "\u{301}", "_", " ", "'", "\u{ad}", ".", "/", "~/", "@", "`xa`"]
+  pairs = parts.flat_map(first => parts.map(second => "{first}{second}"))
+  run = "_".repeat(each(2, 3, 9))
+  for before in pairs {
+    for after in pairs {
+      document = "{before}{run}{after}"
+      expect words_of(document) == (document, words_of("{before}_{after}").1)
+    }
+  }
+}
+
 // Whether `line`, just below `above`, is read as an underline or as an opening fence.
 fn role_of(line: Str, above: [u8], layout: Layout) -> Text {
   lines = concat([above, "\n{line}\nteh `xa`\n\n1\n{"~".repeat(20)}\nÉte’s"])
