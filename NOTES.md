@@ -60,7 +60,8 @@ The owner has decided these:
 These follow from them, or were chosen here:
 - A word is a run of letters, with any apostrophes inside it. Hyphens and slashes separate words, so
   a dictionary entry such as `e-mail` or `ad hoc` is never matched or suggested.
-- A token with a digit, an inner underscore or a byte that isn't UTF-8 is passed over.
+- A token with a digit, an inner underscore or a byte that isn't UTF-8 is passed over. A run of
+  underscores counts as one does, so `my__wrk` and the path `/__wrk` are, but `__wrod__` is checked.
 - A word passes as it's listed, all in capitals, or with a first capital if it's listed with none.
   So `paris` and `IPhone` are questioned. A capital after an apostrophe doesn't count, so `l'Europe`
   passes as `L'Europe`, and is suggested that way for a word with a first capital.

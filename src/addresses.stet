@@ -5,6 +5,7 @@ import ./words
 const inner_marks = ascii_set("._-+%@/\\:~=&?#")
 const url_enders = "<>\"`|“”«»—…。，、".char_list()
 const digits = ascii_set("0123456789")
+const underscores = ascii_set("_")
 const blanks = ascii_set(" \t")
 
 // With the bracket among these, no stretch of text is scanned for more than one label.
@@ -179,7 +180,7 @@ fn follows_word(text: [u8], document: [u8], slash: Size) -> Bool {
 fn is_path(text: [u8], document: [u8], start: Size, end: Size) -> Bool {
   for at in start..end {
     if text[at] == '/' {
-      name = if text.get(at + 1) is some('.' | '_') { at + 2 } else { at + 1 }
+      name = if text.get(at + 1) == '.' { at + 2 } else { text.skip(at + 1, underscores) }
       if words.starts_token(text[..end], name) and not follows_word(text, document, at) {
         return true
       }

@@ -25,6 +25,7 @@ test "an address is left out" {
     "notse.txt",
     "~/.bashcr",
     "/_srcs",
+    "~/__pycahce__",
     "C:/Usres",
     "git+https://exampel.org/a...b",
     "exampel.com/a_(b),c",

@@ -1,6 +1,8 @@
 // Splits text into words. The text is any bytes, and needn't be valid UTF-8.
 import unicode
 
+const underscores = ascii_set("_")
+
 // `start` is an offset in bytes.
 pub data Word { start: Size, text: Str }
 
@@ -54,6 +56,14 @@ pub fn starts_token(text: [u8], at: Size) -> Bool {
   at < text.size and character_at(text, at).0 is :letter | :digit | :not_utf8
 }
 
+// Returns where the joiner at `at` ends. A run of underscores counts as one.
+fn joiner_end(text: [u8], at: Size) -> Size {
+  require at < text.size
+  claim at < result <= text.size
+
+  if text[at] == '_' { text.skip(at + 1, underscores) } else { at + character_at(text, at).1 }
+}
+
 // A token is a run of letters, digits and bytes that aren't UTF-8, with single joiners among them.
 spec fn end_of_token(text: [u8], at: Size) -> Size {
   require at <= text.size
@@ -64,8 +74,9 @@ spec fn end_of_token(text: [u8], at: Size) -> Size {
 
   if at == text.size { return at }
   (kind, size) = character_at(text, at)
-  is_over = kind is :other or (kind is :joiner and not starts_token(text, at + size))
-  if is_over { at } else { end_of_token(text, at + size) }
+  next = if kind is :joiner { joiner_end(text, at) } else { at + size }
+  is_over = kind is :other or (kind is :joiner and not starts_token(text, next))
+  if is_over { at } else { end_of_token(text, next) }
 }
 
 spec fn is_spelled(token: Str) -> Bool {
@@ -97,12 +108,10 @@ fn token_end(text: [u8], start: Size) -> Size {
 
     (kind, size) = character_at(text, at)
     match kind {
-      :letter | :accent | :digit | :not_utf8 => {}
-      :joiner if starts_token(text, at + size) => {}
+      :letter | :accent | :digit | :not_utf8 => at += size
+      :joiner if starts_token(text, joiner_end(text, at)) => at = joiner_end(text, at)
       :joiner | :other => break
     }
-
-    at += size
   }
 
   at

@@ -264,6 +264,7 @@ fn main() {
     "/1--",
     "1{"*".repeat(1 << 20)}/1 ",
     "1{"³“".repeat(1 << 18)}/1 ",
+    "cat{"_".repeat(1 << 20)}cat{"_".repeat(1 << 20)} /{"_".repeat(1 << 20)} ",
     wide_fence,
     long_run,
     unclosed_runs,
