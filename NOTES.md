@@ -1,9 +1,9 @@
 # Notes
 
 ## Open questions
-- **Should a name that I typed for a capitalized word keep its capital?** It doesn't, since the
-  ticket's rule for `Phone` covers it too. So `London` for `Zq` is remembered as `london`, which is
-  offered for `Zq` and `ZQ`, but not for `zq`, where the checker would question it.
+- **Should a letter be one choice in a condition, if Unicode doesn't compose it with its accent?**
+  It isn't, since affix rules see a stem one code point at a time. So `ड` and a nukta between brackets
+  are two choices, and a stem that ends in a bare `ड` meets them. Written as U+095C, they're one.
 
 ## Rules that must always hold
 1. My document comes back byte for byte, apart from the replacements that I approved.
@@ -56,6 +56,9 @@ The owner has decided these:
   the `ß` that stands for `SS`. `ALL PICK` leaves that occurrence unsettled.
 - My latest `PICK` or `REPLACE` for a word is its first suggestion, until the connection closes.
   README.md says which typed text counts, how it's written, and how many words are remembered.
+- A name that I type for a capitalized word doesn't keep its capital. So `London` for `Zq` is
+  remembered as `london`, which is offered for `Zq` and `ZQ`, but not for `zq`.
+- The points in REVIEWS.md are settled as the program stands. README.md gives the limits among them.
 
 These follow from them, or were chosen here:
 - A word is a run of letters, with any apostrophes inside it. Hyphens and slashes separate words, so
@@ -68,8 +71,7 @@ These follow from them, or were chosen here:
 - A learned word passes with any of `i`, `ı`, `I` and `İ`.
 - Curly and straight apostrophes are the same, and so are composed and decomposed accents. Soft
   hyphens are ignored. A suggestion has a curly apostrophe if the word had one.
-- An affix rule sees `é` as one letter, so a condition can't name just its accent. But an accent
-  that Unicode doesn't compose with its letter is seen apart from it, as it's written.
+- An affix rule sees `é` as one letter, so a condition can't name just its accent.
 - Between a condition's brackets, each vowel sign as written is a choice of its own. So is a length
   mark, such as Tamil's U+0BD7. A Korean syllable is one letter there, composed or not.
 - A correction with capitals of its own keeps them: `Iphone` becomes `iPhone`, and `paris` `Paris`.
@@ -83,8 +85,8 @@ These follow from them, or were chosen here:
   open, or one of `< > | — … 。 ， 、`. Any other address ends at a mark that isn't one of
   `. _ - + % @ / \ : ~ = & ? #` or an apostrophe, and unless it's a path, at `--`, `.-` or `...`
   too.
-- In `[label]: target`, the target has a slash, or starts with `#` or `<`, and only a title follows
-  it on its line. Anything else there is prose, even a lone word.
+- In `[label]: target`, the target has a slash, or starts with `#` or `<`. Its line ends after it, or
+  goes on as a title would, with a quote or a `(`. Anything else there is prose, even a lone word.
 - A slash that follows a word, code, a currency sign or `°` doesn't start a path, even with closing
   marks between them. So both words of `**yes**/no` are checked. Those marks are `* _ ~ . ? ! % + #`,
   `-`, `®`, `™`, `©`, any quotation mark, any raised or lowered digit, and any closing bracket but `}`

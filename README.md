@@ -73,10 +73,11 @@ The codes are `unknown-dictionary`, `no-dictionary`, `not-reviewing`, `answer-ex
 `BYE code` ends the session, and drops any review. The codes are `quit`, `bad-command` (only outside
 a review), `bad-size`, `too-large`, `line-too-long`, `idle`, `full` and `shutdown`.
 
-A line may have 4 KiB, a document 4 MiB, its corrected version 8 MiB, and a session's learned words
-256 KiB in all. A caller may be silent for 30 minutes between commands. It has five minutes to send
-a document, and may be silent for one of them at a time. The 8 MiB counts every approved replacement,
-even those further on, and an `ALL` whose whole result would be over it changes nothing.
+A command may have 4 KiB, though a reply may be longer. A document may have 4 MiB, its corrected
+version 8 MiB, and a session's learned words 256 KiB in all. A caller may be silent for 30 minutes
+between commands. It has five minutes to send a document, and may be silent for one of them at a
+time. The 8 MiB counts every approved replacement, even those further on, and an `ALL` whose whole
+result would be over it changes nothing.
 
 ## Remembered corrections
 Once a word has been corrected with `PICK` or `REPLACE`, with or without `ALL`, its latest correction
@@ -94,6 +95,16 @@ follow without repeating it, up to eight in all. Words are the same if `LEARN` t
   corrections still change, but no word is added.
 - A word of over 128 bytes gets no suggestions, and is never added.
 
+## What's passed over
+Inline code may wrap onto any line of its paragraph, even one that starts with `|`, or with a number
+that starts no list. A table is known by its divider, such as `:-- | --:`, with or without outer bars.
+Code ends with its row, but not with its cell. NOTES.md has the exact rules, and those for addresses.
+
+Some prose goes unchecked, with no warning:
+- Text can be mistaken for an address: after `}/`, `>/` or `](`, in `wrod.1`, or in a footnote that
+  starts like `cats/dgos (two)`.
+- A word that touches a byte that isn't UTF-8 is passed over.
+
 ## Fenced blocks
 Three or more backticks or tildes open a block of code only if a later line closes it. Otherwise
 their line is prose. In a quote, a block ends with the quote, closed or not. A heading's underline
@@ -105,6 +116,7 @@ Some documents can't be settled by those rules, and there's no warning of it:
   list item. The prose between them is passed over, and that block's code may be questioned.
 - Three tildes under `API`, or a row that's shorter than its heading, may still open a block. So may
   a row of tildes above a heading.
+- An underline counts only from the first column, so not in a quote, where it opens a block.
 - A bare fence of four or more tildes, just below a line that's no longer, is taken for an
   underline, so its code is questioned.
 - An unclosed fence's backticks may pair with as many later in the same paragraph, as inline code.
@@ -116,6 +128,12 @@ format, in UTF-8. The `en` here is a sample of some 200 stems, so bring a full o
 `PFX`, `SFX`, `FLAG`, `NEEDAFFIX`, `NOSUGGEST` and `ONLYINCOMPOUND` are understood. Directives that
 only tune suggestions or allow compounds are ignored (src/hunspell.stet lists them). Any other
 directive, or an affix with flags of its own, stops the server from starting, and it names the line.
+
+- A dictionary's file can't link outside its folder.
+- A file that's cut short, or has a comment after an entry, may lose words without warning.
+- A prefix's condition sees the word with its suffix.
+- Between a condition's brackets, each vowel sign is a choice of its own, and `é` is one letter,
+  composed or not.
 
 Every stem is spelled out with its affixes at the start, which takes about 80 MB for 360,000 words.
 At that size a question takes about a millisecond, and a 4 MiB document a fraction of a second.
@@ -148,12 +166,12 @@ Proved, for every input on which the server doesn't panic or run out of memory:
   first, and that `UNDO` takes back the right one, are only tested.
 - **Affixes.** A dictionary's words are exactly its stems (except those that need an affix), and what
   they make with the prefixes and suffixes that their own flags allow. A rule applies exactly when
-  the stem, with any suffix that's on it, meets its condition, has what it strips, and would keep a
-  letter. A rule belongs only to the flag that its line names. Once a condition's letters have been
-  composed, each letter, dot or pair of brackets in it is read as one test, in order. Composing them
-  is only tested, and so it's only tested that a letter keeps its accents, that vowel signs between
-  brackets stay apart, and that their order makes no difference. So is the rest of reading the files,
-  including the stems and their flags and accents.
+  the stem (for a prefix, with any suffix) meets its condition, has what it strips, and would keep a
+  letter. A rule belongs only to the flag that its line names. Once a condition's accents have been
+  composed, each character, dot or pair of brackets in it is read as one test, in order. Composing
+  them is only tested: that a letter keeps its accents, and that vowel signs between brackets stay
+  apart, in any order. So is the rest of reading the files, including the stems and their flags and
+  accents.
 - **Known words.** A dictionary accepts its words as they're listed, capitalized and in capitals,
   and nothing else. Working out how a word is written in capitals is only tested.
 - **Capitalization.** Suggestions, and `REPLACE` text that has no capitals, follow the word:
@@ -175,10 +193,13 @@ Only tested, though the rules above depend on some of it:
 - Which parts of a document are prose, and which are addresses or code. So it isn't proved that every
   misspelling is questioned, only that passing over an address or code shifts no word's offset.
   src/prose.tests generates documents that have them next to each other, to words and to marks, in
-  lists, quotes, headings and tables, with each kind of line ending. src/fences.tests compares the
-  fenced blocks that are found with a plain model, and test/run.stet times 4 MiB of unclosed fences.
+  lists, quotes, headings and tables, with each kind of line ending. It also tries Unicode's closing
+  marks before a slash, and runs of underscores. src/fences.tests and src/paragraphs.tests compare
+  the fenced blocks, tables and paragraphs that are found with plain models, and test/run.stet times
+  4 MiB of unclosed fences and of tables.
 - That files give the right words from end to end. src/dictionary_files.tests writes generated
-  dictionaries in each style of flags, and compares them with a model that takes affixes off.
+  dictionaries in each style of flags, and compares them with a model that takes affixes off. It also
+  puts each two characters that Unicode can compose between a condition's brackets, in each order.
 - Which suggestions are offered and in what order, that a review uses the dictionary that was
   chosen, and the limits. No claim says that any is offered. Generated sessions are compared with a
   plain model (src/model.tests, and src/offers.tests for what's remembered), and test/run.stet sends
