@@ -58,7 +58,8 @@ fn with_session(port: net.Port, name: Str, work: fn(edit Connection) fails liste
 
 // The largest document that is `filler` over and over, and then one typo.
 fn largest_document(edit caller: Connection, filler: Str) {
-  body = filler.repeat((max_document_size - 6) / filler.size).pad_end(max_document_size - 6)
+  room = max_document_size - 6
+  body = filler.repeat(room / filler.size) + " ".repeat(room % filler.size)
   started = Clock.monotonic()
   send_document(edit caller, "{body}\n\nCtas")
   expect_line(edit caller, "UNKNOWN {max_document_size - 4} Ctas: Cats")
