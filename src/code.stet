@@ -150,9 +150,8 @@ fn width(marks: [u8]) -> Int {
 // `start` is the offset of its first line, and `column` is where that line's own text starts.
 data Paragraph { start: Size, quote_depth: Int, column: Int }
 
-// Whether the line starts with a number that's more of this paragraph, even if it looks like a list
-// item's. A list can break in only at 1, but a number that's further left may be a list's next
-// item.
+// Whether the line starts with a number that's more of this paragraph, and so starts no list item.
+// A list can break in only at 1, but a number that's further left may be a list's next item.
 fn Paragraph.wraps_onto_number(self, line: [u8]) -> Bool {
   start = line.skip(0, margin)
   number = line[start..line.skip(start, digits)]
