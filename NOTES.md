@@ -1,10 +1,5 @@
 # Notes
 
-## Open questions
-- **Should a letter be one choice in a condition, if Unicode doesn't compose it with its accent?**
-  It isn't, since affix rules see a stem one code point at a time. So `ड` and a nukta between brackets
-  are two choices, and a stem that ends in a bare `ड` meets them. Written as U+095C, they're one.
-
 ## Rules that must always hold
 1. My document comes back byte for byte, apart from the replacements that I approved.
 2. A prefix or a suffix is accepted only on a stem that allows it.

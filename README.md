@@ -134,6 +134,8 @@ directive, or an affix with flags of its own, stops the server from starting, an
 - A prefix's condition sees the word with its suffix.
 - Between a condition's brackets, each vowel sign is a choice of its own, and `é` is one letter,
   composed or not.
+- There, a letter and a mark that Unicode doesn't compose are two choices. So a stem that ends in a
+  bare `ड` meets a condition that lists `ड` and a nukta. Written as U+095C, they're one choice.
 
 Every stem is spelled out with its affixes at the start, which takes about 80 MB for 360,000 words.
 At that size a question takes about a millisecond, and a 4 MiB document a fraction of a second.
