@@ -763,3 +763,86 @@ test "callers that correct one word at once each get their own correction" with 
     expect review("cat", "zq") == "UNKNOWN 0 zq\n"
   })
 }
+
+test "before a fence, a tab counts as four columns wherever it stands" with scenarios {
+  expect_questions(" ```\nzq\n \t```\nwrod\n```\nteh", [(23, "teh")])
+}
+
+test "a fence after just a tab closes one that's indented by a space" with scenarios {
+  expect_questions(" ```\nzq\n\t```\nwrod\n```\nteh", [(13, "wrod"), (22, "teh")])
+}
+
+test "a correction from before a LEARN comes back at a later UNDO" with scenarios {
+  expect_replies("zq qz zq zq", "UNKNOWN 0 zq\n", [
+    ("REPLACE cat", "UNKNOWN 3 qz\n"),
+    ("LEARN", "UNKNOWN 6 zq: cat, qz\n"),
+    ("REPLACE dog", "UNKNOWN 9 zq: dog, qz\n"),
+    ("UNDO", "UNKNOWN 6 zq: cat, qz\n"),
+    ("UNDO", nothing_to_undo),
+    ("ALL PICK 1", "DONE 14\ncat qz cat cat\n"),
+  ])
+}
+
+test "a name that's typed for a capitalized word isn't offered in lower case" with scenarios {
+  expect_replies("Zq ZQ zq", "UNKNOWN 0 Zq\n", [
+    ("REPLACE London", "UNKNOWN 3 ZQ: LONDON\n"),
+    ("PICK 1", "UNKNOWN 6 zq\n"),
+    ("EXACT  a ", "DONE 17\nLondon LONDON  a \n"),
+  ])
+}
+
+test "a wrong size ends the session even in the middle of a review" with scenarios {
+  with_sample_dictionary(() => {
+    begin("ann")
+    expect review("ann", "zq") == "UNKNOWN 0 zq\n"
+    expect last_words("ann", "REVIEW x\n") == "BYE bad-size\n"
+  })
+}
+
+test "a footnote, a note's number and an underline in a quote may hide prose" with scenarios {
+  document = "[^1]: cats/dgos (two)\n\nwrod.1 teh\n\n> The cat\n> ~~~~~~~\n> wrod\n\ndgo"
+  expect_questions(document, [(30, "teh"), (63, "dgo")])
+}
+
+test "a letter and a mark that Unicode doesn't compose are two choices" with scenarios {
+  expect_one_question(
+    "SFX A Y 1\nSFX A 0 र [\u{921}\u{93c}]",
+    "2\nक/A\nड/A",
+    "कर डर",
+    "UNKNOWN 0 कर",
+  )
+}
+
+test "that letter is one choice if it's written as one character" with scenarios {
+  scenarios.run(
+    main,
+    settings: ["--listen", "127.0.0.1:8090", "--dictionaries", "words"],
+    files: [
+      ("words/en.aff", "SFX A Y 1\nSFX A 0 र [\u{95c}]".bytes),
+      ("words/en.dic", "2\nक/A\nड/A".bytes),
+    ],
+    scene: () => {
+      begin("ann")
+      expect review("ann", "कर डर").trim().cut(':').0 == "UNKNOWN 0 कर"
+      expect send("ann", "SKIP\n").trim().cut(':').0 == "UNKNOWN 7 डर"
+      expect send("ann", "SKIP\n") == done("कर डर")
+    },
+  )
+}
+
+test "a caller may be silent for a minute in the middle of a document" with scenarios {
+  with_sample_dictionary(() => {
+    begin("ann")
+    expect send("ann", "REVIEW 8\nthe z") == ""
+    wait(57s)
+    expect send("ann", "") == ""
+    wait(2s)
+    expect last_words("ann", "") == "BYE idle\n"
+  })
+}
+
+test "the server exits with 2 for a bad option" with scenarios {
+  scenarios.run(main, autostart: false, scene: () => {
+    expect run_command("--nonsense").exit_code == 2
+  })
+}
