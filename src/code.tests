@@ -88,3 +88,18 @@ test "a heading is a paragraph by itself, in a list item or with a tab" {
   expect left_of("- # a `\n  b `c`") == "- # a ` b"
   expect left_of("#\ta `\nb `c`") == "# a ` b"
 }
+
+test "a quote's blank line may be underlined, but heads no table" {
+  expect left_of(">\n~~~~\na\n\n~~~~") == "> ~~~~ a ~~~~"
+  expect left_of(">\n> -|-\n> `a\n> b` c") == "> > -|- > c"
+}
+
+test "an empty list item ends a paragraph, but may head a table" {
+  expect left_of("`a\n- \nb` c") == "`a - b` c"
+  expect left_of("- \n-|-\n`a\nb` c") == "- -|- `a b` c"
+}
+
+test "a tab after a space reaches the fifth column before a fence, and the fourth before text" {
+  expect left_of(" ```\n \t```\na\n```\nb") == "b"
+  expect left_of(" \t`a\n    2. b` c") == "c"
+}
