@@ -1,0 +1,193 @@
+// Carries out the caller's answer to a question.
+import ./background { in_background }
+import ./checker { Checker, Doubt }
+import ./dictionary { Dictionary }
+import ./draft { Draft }
+import ./learned { Learned }
+import ./protocol { Answer, Choice, Question, Refusal }
+import ./remembered { Remembered }
+import ./repeats { Rule }
+import ./suggest { Source, Suggestion }
+import ./writing
+
+// Whether LEARN was carried out for a word with this key. `carry_out` claims that only it adds one.
+pub spec fn was_taught(key: Text) -> Bool {
+  any learned.add_key(_, added) returned _ { added == key }
+}
+
+pub spec fn has_learned_since(earlier: Learned, now: Learned) -> Bool {
+  every key: Text {
+    now.has_key(key) == (earlier.has_key(key) or was_taught(key))
+  }
+}
+
+pub type Next = go_on | stop
+
+// Whether the choice asks for `replacement` in place of the word that was shown.
+spec fn asks_for(choice: Choice, question: Question, replacement: [u8]) -> Bool {
+  match choice {
+    :pick(number) => 1 <= number <= question.suggestions.size
+      and replacement == question.suggestions[number - 1].text.bytes
+    :replace(text) => replacement == writing.adapt_typed(text, question.doubt.word).bytes
+    :exact(text) => replacement == text.bytes
+    :skip => replacement == question.doubt.word.bytes
+  }
+}
+
+// Whether the replacement would take the document past the 8 MiB that README.md allows.
+spec fn is_too_much(draft: Draft, doubt: Doubt, replacement: Str) -> Bool {
+  draft.text().size - doubt.word.size + replacement.size > 8 << 20
+}
+
+pub fn carry_out(
+  answer: Answer,
+  question: Question,
+  edit draft: Draft,
+  edit taught: Learned,
+  dictionary: Dictionary,
+) -> Next {
+  proved require draft.stands_at(question.doubt)
+  claim draft.original == (old draft).original and draft.prose == (old draft).prose
+  claim if succeeds { (result is :stop) == (answer is :finish) }
+  claim if succeeds and answer is :once(_) | :all(_) | :learn {
+    draft.position == question.doubt.end()
+  }
+
+  // Only an answer that asks for it changes the document, and without ALL, just in the word's
+  // place.
+  claim if fails or answer is :once(:skip) | :learn | :finish { draft.text() == (old draft).text() }
+  claim Draft.replace.calls.size <= 1
+  claim before Draft.replace(changed, end, replacement) {
+    changed.position == question.doubt.start and end == question.doubt.end() and match answer {
+      :once(choice) | :all(choice) => asks_for(choice, question, replacement)
+      :learn | :finish | :undo => false
+    }
+  }
+
+  claim before Draft.settle(_, _) { answer is :all(_) }
+
+  // An answer that asks for a change gets one, unless it's refused.
+  claim if succeeds and answer is :once(:pick(_) | :replace(_) | :exact(_)) | :all(_) {
+    Draft.replace returned _
+  }
+
+  // It's refused only for a suggestion or an answer that isn't there, or for want of room.
+  claim if fails {
+    match answer {
+      :once(:pick(number)) => not 1 <= number <= question.suggestions.size
+        or is_too_much(draft, question.doubt, question.suggestions[number - 1].text)
+      :once(:replace(text)) =>
+        is_too_much(draft, question.doubt, writing.adapt_typed(text, question.doubt.word))
+      :once(:exact(text)) => is_too_much(draft, question.doubt, text)
+      :all(_) => true
+      :learn => taught.total_size + question.doubt.word.size > 256 << 10
+      :undo => not draft.can_undo()
+      :once(:skip) | :finish => false
+    }
+  }
+
+  // UNDO goes back one answer, but never past a LEARN. A refused command isn't an answer.
+  claim if fails { identical(draft, old draft) }
+  claim if succeeds and answer is :once(_) | :all(_) { draft.follows(old draft) }
+  claim if succeeds and answer is :undo { (old draft).follows(draft) }
+  claim if succeeds and answer is :learn { not draft.can_undo() }
+
+  // LEARN teaches the word that was shown, and no other answer teaches anything.
+  claim if succeeds and answer is :learn { taught.has(question.doubt.word) }
+  claim before learned.add_key(_, key) {
+    answer is :learn and key == learned.key_of(question.doubt.word)
+  }
+
+  claim if succeeds { has_learned_since(old taught, taught) }
+  claim if fails or answer is not :learn {
+    identical(taught, old taught) and learned.add_key never called
+  }
+
+  doubt = question.doubt
+  match answer {
+    :once(:skip) => draft.keep(doubt.end())
+    :once(choice) => correct(edit draft, doubt, replacement_for(choice, question))
+    :all(choice) => correct_all(edit draft, Checker { dictionary, taught }, question, choice)
+    :learn => {
+      if not taught.add(doubt.word) { fail Refusal.learned_full }
+      draft.keep(doubt.end())
+      draft.make_final()  // An earlier question may have been about the word that's now learned.
+    }
+    :undo => {
+      if not draft.can_undo() { fail Refusal.nothing_to_undo }
+      draft.undo()
+    }
+    :finish => return :stop
+  }
+
+  :go_on
+}
+
+fn picked(question: Question, number: Int) -> Suggestion {
+  if not 1 <= number <= question.suggestions.size { fail Refusal.no_such_suggestion }
+  question.suggestions[number - 1]
+}
+
+fn replacement_for(choice: Choice, question: Question) -> Text {
+  match choice {
+    :pick(number) => picked(question, number).text
+    :replace(text) => writing.adapt_typed(text, question.doubt.word)
+    :exact(text) => text
+    :skip => question.doubt.word
+  }
+}
+
+// `later_growth` is what the same answer is about to add further on.
+fn correct(edit draft: Draft, doubt: Doubt, replacement: Str, later_growth: Int = 0) {
+  proved require draft.stands_at(doubt)
+  claim if succeeds { draft.text().size + later_growth <= 8 << 20 }
+
+  if draft.size - doubt.word.size + replacement.size + later_growth > protocol.max_corrected_size {
+    fail Refusal.too_large
+  }
+
+  draft.replace(doubt.end(), replacement)
+}
+
+fn correct_all(edit draft: Draft, checker: Checker, question: Question, choice: Choice) {
+  proved require draft.stands_at(question.doubt)
+  claim if fails { identical(draft, old draft) }
+  claim if succeeds {
+    draft.follows(old draft) and draft.position == question.doubt.end()
+  }
+
+  claim if succeeds { draft.text().size <= 8 << 20 }
+  claim Draft.replace.calls.size <= 1
+  claim if succeeds { Draft.replace returned _ }
+
+  // It settles nothing but spellings of this word that would have been questioned.
+  claim every spelling: Text {
+    draft.settled.get(spelling) == (old draft).settled.get(spelling)
+      or (repeats.is_repeat(checker, question.doubt, spelling)
+        and not (old draft).settled.has(spelling))
+  }
+
+  doubt = question.doubt
+  replacement = replacement_for(choice, question)
+  rule: Rule = match choice {
+    :pick(number) => :pick(picked(question, number).source)
+    :replace(text) => :replace(text)
+    :exact(text) => :exact(text)
+    :skip => :skip
+  }
+
+  found = in_background(() => repeats.settlement(draft, checker, doubt, rule))
+  later = found else fail Refusal.too_large
+  correct(edit draft, doubt, replacement, later.growth)
+  draft.settle(later)
+}
+
+pub fn remember(edit memory: Remembered, choice: Choice, question: Question) {
+  source: Source = match choice {
+    :pick(number) => question.suggestions[number - 1].source
+    :replace(text) => suggest.typed_source(text, question.doubt.word) else return
+    :exact(_) | :skip => return
+  }
+
+  memory.put(question.doubt.start, question.doubt.word, source)
+}
