@@ -6,7 +6,7 @@ import ./draft { Draft }
 import ./learned { Learned }
 import ./protocol { Answer, Choice, Question, Refusal }
 import ./remembered { Remembered }
-import ./repeats { Rule }
+import ./repeats
 import ./suggest { Source, Suggestion }
 import ./writing
 
@@ -24,7 +24,7 @@ pub spec fn has_learned_since(earlier: Learned, now: Learned) -> Bool {
 pub type Next = go_on | stop
 
 // Whether the choice asks for `replacement` in place of the word that was shown.
-spec fn asks_for(choice: Choice, question: Question, replacement: [u8]) -> Bool {
+spec fn asks_for(choice: Choice<Int>, question: Question, replacement: [u8]) -> Bool {
   match choice {
     :pick(number) => 1 <= number <= question.suggestions.size
       and replacement == question.suggestions[number - 1].text.bytes
@@ -45,6 +45,7 @@ pub fn carry_out(
   edit draft: Draft,
   edit taught: Learned,
   dictionary: Dictionary,
+  edit memory: Remembered,
 ) -> Next {
   proved require draft.stands_at(question.doubt)
   claim draft.original == (old draft).original and draft.prose == (old draft).prose
@@ -103,11 +104,33 @@ pub fn carry_out(
     identical(taught, old taught) and learned.add_key never called
   }
 
+  // Only a PICK or a REPLACE that was carried out is remembered, for the word that was shown.
+  claim before Remembered.put(_, offset, word, _) {
+    offset == question.doubt.start
+      and word == question.doubt.word
+      and Draft.replace returned _
+      and answer is :once(:pick(_) | :replace(_)) | :all(:pick(_) | :replace(_))
+  }
+
+  claim before Remembered.undo(_, _) { answer is :undo and Draft.undo returned _ }
+  claim if fails { identical(memory, old memory) }
+
   doubt = question.doubt
   match answer {
-    :once(:skip) => draft.keep(doubt.end())
-    :once(choice) => correct(edit draft, doubt, replacement_for(choice, question))
-    :all(choice) => correct_all(edit draft, Checker { dictionary, taught }, question, choice)
+    :once(sent) | :all(sent) => {
+      choice = look_up(sent, question.suggestions)
+      if answer is :all(_) {
+        correct_all(edit draft, Checker { dictionary, taught }, doubt, choice)
+      } else if choice is :skip {
+        draft.keep(doubt.end())
+      } else {
+        correct(edit draft, doubt, replacement_for(choice, doubt.word))
+      }
+
+      if source_to_remember(choice, doubt.word) is some(source) {
+        memory.put(doubt.start, doubt.word, source)
+      }
+    }
     :learn => {
       if not taught.add(doubt.word) { fail Refusal.learned_full }
       draft.keep(doubt.end())
@@ -116,6 +139,7 @@ pub fn carry_out(
     :undo => {
       if not draft.can_undo() { fail Refusal.nothing_to_undo }
       draft.undo()
+      memory.undo(draft.position)  // The draft is back at that answer's word.
     }
     :finish => return :stop
   }
@@ -123,17 +147,31 @@ pub fn carry_out(
   :go_on
 }
 
-fn picked(question: Question, number: Int) -> Suggestion {
-  if not 1 <= number <= question.suggestions.size { fail Refusal.no_such_suggestion }
-  question.suggestions[number - 1]
+// Puts the suggestion that was picked in place of its number.
+fn look_up(choice: Choice<Int>, suggestions: [Suggestion]) -> Choice<Suggestion> {
+  match choice {
+    :pick(number) if 1 <= number <= suggestions.size => :pick(suggestions[number - 1])
+    :pick(_) => fail Refusal.no_such_suggestion
+    :replace(text) => :replace(text)
+    :exact(text) => :exact(text)
+    :skip => :skip
+  }
 }
 
-fn replacement_for(choice: Choice, question: Question) -> Text {
+fn replacement_for(choice: Choice<Suggestion>, word: Str) -> Text {
   match choice {
-    :pick(number) => picked(question, number).text
-    :replace(text) => writing.adapt_typed(text, question.doubt.word)
+    :pick(picked) => picked.text
+    :replace(text) => writing.adapt_typed(text, word)
     :exact(text) => text
-    :skip => question.doubt.word
+    :skip => word
+  }
+}
+
+fn source_to_remember(choice: Choice<Suggestion>, word: Str) -> Source? {
+  match choice {
+    :pick(picked) => picked.source
+    :replace(text) => suggest.typed_source(text, word)
+    :exact(_) | :skip => none
   }
 }
 
@@ -149,12 +187,10 @@ fn correct(edit draft: Draft, doubt: Doubt, replacement: Str, later_growth: Int 
   draft.replace(doubt.end(), replacement)
 }
 
-fn correct_all(edit draft: Draft, checker: Checker, question: Question, choice: Choice) {
-  proved require draft.stands_at(question.doubt)
+fn correct_all(edit draft: Draft, checker: Checker, doubt: Doubt, choice: Choice<Suggestion>) {
+  proved require draft.stands_at(doubt)
   claim if fails { identical(draft, old draft) }
-  claim if succeeds {
-    draft.follows(old draft) and draft.position == question.doubt.end()
-  }
+  claim if succeeds { draft.follows(old draft) and draft.position == doubt.end() }
 
   claim if succeeds { draft.text().size <= 8 << 20 }
   claim Draft.replace.calls.size <= 1
@@ -163,31 +199,11 @@ fn correct_all(edit draft: Draft, checker: Checker, question: Question, choice: 
   // It settles nothing but spellings of this word that would have been questioned.
   claim every spelling: Text {
     draft.settled.get(spelling) == (old draft).settled.get(spelling)
-      or (repeats.is_repeat(checker, question.doubt, spelling)
-        and not (old draft).settled.has(spelling))
+      or (repeats.is_repeat(checker, doubt, spelling) and not (old draft).settled.has(spelling))
   }
 
-  doubt = question.doubt
-  replacement = replacement_for(choice, question)
-  rule: Rule = match choice {
-    :pick(number) => :pick(picked(question, number).source)
-    :replace(text) => :replace(text)
-    :exact(text) => :exact(text)
-    :skip => :skip
-  }
-
-  found = in_background(() => repeats.settlement(draft, checker, doubt, rule))
+  found = in_background(() => repeats.settlement(draft, checker, doubt, choice))
   later = found else fail Refusal.too_large
-  correct(edit draft, doubt, replacement, later.growth)
+  correct(edit draft, doubt, replacement_for(choice, doubt.word), later.growth)
   draft.settle(later)
-}
-
-pub fn remember(edit memory: Remembered, choice: Choice, question: Question) {
-  source: Source = match choice {
-    :pick(number) => question.suggestions[number - 1].source
-    :replace(text) => suggest.typed_source(text, question.doubt.word) else return
-    :exact(_) | :skip => return
-  }
-
-  memory.put(question.doubt.start, question.doubt.word, source)
 }

@@ -7,11 +7,12 @@ pub const max_line_size = 4096
 pub const max_document_size = 4 << 20
 pub const max_corrected_size = 2 * max_document_size
 
-// An answer that can be given for one occurrence of a word, or for all that are left.
-pub type Choice = pick(Int) | replace(Text) | exact(Text) | skip
+// An answer that can be given for one occurrence of a word, or for all that are left. A pick is a
+// number as the caller sends it, and a Suggestion once that has been looked up.
+pub type Choice<Pick> = pick(Pick) | replace(Text) | exact(Text) | skip
 
 // What to do about the doubtful word.
-pub type Answer = once(Choice) | all(Choice) | learn | finish | undo
+pub type Answer = once(Choice<Int>) | all(Choice<Int>) | learn | finish | undo
 
 pub type Command =
   | dictionaries
@@ -59,7 +60,7 @@ fn read_document(edit connection: Connection, size_field: [u8]) -> List<u8> {
   document
 }
 
-fn parse_choice(line: Str) -> Choice? {
+fn parse_choice(line: Str) -> Choice<Int>? {
   (name, argument) = line.cut(' ')
   match (name.upper_ascii()[..], argument) {
     ("PICK", some(digits)) => :pick(try digits.parse_digits(10))

@@ -2,16 +2,14 @@
 import ./checker { Checker, Doubt }
 import ./draft { Draft, Replacements, Settlement, settlement_of }
 import ./learned
-import ./protocol
-import ./suggest { Source }
+import ./protocol { Choice }
+import ./suggest { Suggestion }
 import ./words
 import ./writing
 
-// What to do with each occurrence.
-pub type Rule = pick(Source) | replace(Text) | exact(Text) | skip
-
-pub spec fn Rule.gives(self, checker: Checker, word: Str, replacement: Text) -> Bool {
-  match self {
+// Whether the choice may put `replacement` in the place of an occurrence that's spelled `word`.
+spec fn gives(choice: Choice<Suggestion>, checker: Checker, word: Str, replacement: Text) -> Bool {
+  match choice {
     :pick(_) => suggest.is_written_like(word, replacement)
       and checker.unknown_words(replacement, 0).is_empty()
     :replace(text) => if writing.has_capital(text) {
@@ -25,15 +23,15 @@ pub spec fn Rule.gives(self, checker: Checker, word: Str, replacement: Text) -> 
 }
 
 // Returns none for an occurrence that stays unsettled.
-fn Rule.replacement_for(self, checker: Checker, word: Str) -> Text? {
+fn later_replacement(choice: Choice<Suggestion>, checker: Checker, word: Str) -> Text? {
   claim if result is some(replacement) {
-    @gives(checker, word, replacement)
+    gives(choice, checker, word, replacement)
   } else {
-    self is :pick(_)
+    choice is :pick(_)
   }
 
-  match self {
-    :pick(source) => suggest.correction_from(checker, source, word)
+  match choice {
+    :pick(picked) => suggest.correction_from(checker, picked.source, word)
     :replace(text) => writing.adapt_typed(text, word)
     :exact(text) => text
     :skip => word
@@ -60,11 +58,16 @@ pub spec fn is_repeat(checker: Checker, doubt: Doubt, spelling: Str) -> Bool {
 
 // Returns none if the replacements alone are more than a document may hold. It stops there, since a
 // long one for each of a word's spellings could take a gigabyte.
-pub fn settlement(draft: Draft, checker: Checker, doubt: Doubt, rule: Rule) -> Settlement? {
+pub fn settlement(
+  draft: Draft,
+  checker: Checker,
+  doubt: Doubt,
+  choice: Choice<Suggestion>,
+) -> Settlement? {
   claim if result is some(found) { draft.can_settle(found, doubt.end()) }
   claim if result is some(found) {
     every spelling, replacement in found.replacements {
-      is_repeat(checker, doubt, spelling) and rule.gives(checker, spelling, replacement)
+      is_repeat(checker, doubt, spelling) and gives(choice, checker, spelling, replacement)
     }
   }
 
@@ -74,12 +77,12 @@ pub fn settlement(draft: Draft, checker: Checker, doubt: Doubt, rule: Rule) -> S
     invariant every word, text in replacements {
       not draft.settled.has(word)
         and is_repeat(checker, doubt, word)
-        and rule.gives(checker, word, text)
+        and gives(choice, checker, word, text)
     }
 
     if learned.key_of(spelling) != key { continue }
     if draft.settled.has(spelling) or checker.accepts(spelling) { continue }
-    replacement = rule.replacement_for(checker, spelling) else continue
+    replacement = later_replacement(choice, checker, spelling) else continue
     total_size += replacement.size
     if total_size > protocol.max_corrected_size { return none }
     replacements[spelling] = replacement

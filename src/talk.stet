@@ -2,7 +2,7 @@
 import net
 import tasks
 import server/listener { Connection, EndReason }
-import ./answers { Next, carry_out, has_learned_since, remember, was_taught }
+import ./answers { Next, carry_out, has_learned_since, was_taught }
 import ./background { in_background }
 import ./catalog { Catalog }
 import ./checker { Checker, Doubt }
@@ -42,8 +42,8 @@ fn serve_commands(edit connection: Connection, catalog: Catalog) {
 
   // The same goes for its corrections, which only its own caller's answers change.
   claim Remembered.new.calls.size <= 1
-  claim never uses Remembered.put except [ask]
-  claim never uses Remembered.undo except [ask]
+  claim never uses Remembered.put except [carry_out]
+  claim never uses Remembered.undo except [carry_out]
 
   // Each review starts with all the words that this caller has taught, and with no others.
   claim before review(_, _, known, _, _) {
@@ -166,7 +166,7 @@ fn review(
   // What's sent back is a draft of the document, which only the caller's answers have changed.
   claim before Draft.new(original, text) { original == document and text == prose.of(document) }
   claim Draft.new.calls.size <= 1
-  claim before carry_out(answer, _, _, _, _) { last read_answer returned answer }
+  claim before carry_out(answer, _, _, _, _, _) { last read_answer returned answer }
   claim never uses Draft.replace except [carry_out]
   claim never uses Draft.keep except [carry_out]
   claim never uses Draft.settle except [carry_out]
@@ -276,7 +276,7 @@ fn ask(
   }
 
   // An answer is applied to the question that was sent, and only FINISH stops the review.
-  claim before carry_out(_, answered, _, _, _) {
+  claim before carry_out(_, answered, _, _, _, _) {
     answered == question and Connection.send returned _
   }
 
@@ -289,34 +289,17 @@ fn ask(
     draft.position == question.doubt.end() or last read_answer returned :undo
   }
 
-  // Only a PICK or a REPLACE that was carried out is remembered, for the word that was shown.
-  claim before Remembered.put(_, offset, word, _) {
-    offset == question.doubt.start
-      and word == question.doubt.word
-      and last carry_out(answer, _, _, _, _) returned _
-      and answer is :once(:pick(_) | :replace(_)) | :all(:pick(_) | :replace(_))
-  }
-
-  claim before Remembered.undo(_, _) { last carry_out(:undo, _, _, _, _) returned _ }
-
   connection.send(question.line())
   loop {
     invariant identical(taught, old taught) and not carry_out returned _
     invariant identical(draft, old draft) and learned.add_key never called
 
     answer = read_answer(edit connection)
-    next = carry_out(answer, question, edit draft, edit taught, dictionary) catch Refusal(refusal) {
+    {
+      return carry_out(answer, question, edit draft, edit taught, dictionary, edit memory)
+    } catch Refusal(refusal) {
       refuse(edit connection, refusal)
-      continue
     }
-
-    match answer {
-      :once(choice) | :all(choice) => remember(edit memory, choice, question)
-      :undo => memory.undo(draft.position)  // The draft is back at that answer's word.
-      :learn | :finish => {}
-    }
-
-    return next
   }
 }
 
