@@ -5,9 +5,9 @@ import ./dictionary { Dictionary }
 import ./draft { Draft }
 import ./learned { Learned }
 import ./protocol { Answer, Choice, Question, Refusal }
-import ./remembered { Remembered }
+import ./remembered { Change, History, Remembered }
 import ./repeats
-import ./suggest { Source, Suggestion }
+import ./suggest { Suggestion }
 import ./writing
 
 // Whether LEARN was carried out for a word with this key. `carry_out` claims that only it adds one.
@@ -20,6 +20,10 @@ pub spec fn has_learned_since(earlier: Learned, now: Learned) -> Bool {
     now.has_key(key) == (earlier.has_key(key) or was_taught(key))
   }
 }
+
+// What a review's answers have done so far. Each one that can be taken back has a mark in the
+// draft, and an item in the history of remembered corrections.
+pub data Progress { draft: Draft, history: History = History.new() }
 
 pub type Next = go_on | stop
 
@@ -42,21 +46,25 @@ spec fn is_too_much(draft: Draft, doubt: Doubt, replacement: Str) -> Bool {
 pub fn carry_out(
   answer: Answer,
   question: Question,
-  edit draft: Draft,
+  edit progress: Progress,
   edit taught: Learned,
   dictionary: Dictionary,
   edit memory: Remembered,
 ) -> Next {
-  proved require draft.stands_at(question.doubt)
-  claim draft.original == (old draft).original and draft.prose == (old draft).prose
+  proved require progress.draft.stands_at(question.doubt)
+  claim progress.draft.original == (old progress.draft).original
+    and progress.draft.prose == (old progress.draft).prose
   claim if succeeds { (result is :stop) == (answer is :finish) }
   claim if succeeds and answer is :once(_) | :all(_) | :learn {
-    draft.position == question.doubt.end()
+    progress.draft.position == question.doubt.end()
   }
 
   // Only an answer that asks for it changes the document, and without ALL, just in the word's
   // place.
-  claim if fails or answer is :once(:skip) | :learn | :finish { draft.text() == (old draft).text() }
+  claim if fails or answer is :once(:skip) | :learn | :finish {
+    progress.draft.text() == (old progress.draft).text()
+  }
+
   claim Draft.replace.calls.size <= 1
   claim before Draft.replace(changed, end, replacement) {
     changed.position == question.doubt.start and end == question.doubt.end() and match answer {
@@ -76,22 +84,22 @@ pub fn carry_out(
   claim if fails {
     match answer {
       :once(:pick(number)) => not 1 <= number <= question.suggestions.size
-        or is_too_much(draft, question.doubt, question.suggestions[number - 1].text)
+        or is_too_much(progress.draft, question.doubt, question.suggestions[number - 1].text)
       :once(:replace(text)) =>
-        is_too_much(draft, question.doubt, writing.adapt_typed(text, question.doubt.word))
-      :once(:exact(text)) => is_too_much(draft, question.doubt, text)
+        is_too_much(progress.draft, question.doubt, writing.adapt_typed(text, question.doubt.word))
+      :once(:exact(text)) => is_too_much(progress.draft, question.doubt, text)
       :all(_) => true
       :learn => taught.total_size + question.doubt.word.size > 256 << 10
-      :undo => not draft.can_undo()
+      :undo => not progress.draft.can_undo()
       :once(:skip) | :finish => false
     }
   }
 
   // UNDO goes back one answer, but never past a LEARN. A refused command isn't an answer.
-  claim if fails { identical(draft, old draft) }
-  claim if succeeds and answer is :once(_) | :all(_) { draft.follows(old draft) }
-  claim if succeeds and answer is :undo { (old draft).follows(draft) }
-  claim if succeeds and answer is :learn { not draft.can_undo() }
+  claim if fails { identical(progress, old progress) }
+  claim if succeeds and answer is :once(_) | :all(_) { progress.draft.follows(old progress.draft) }
+  claim if succeeds and answer is :undo { (old progress.draft).follows(progress.draft) }
+  claim if succeeds and answer is :learn { not progress.draft.can_undo() }
 
   // LEARN teaches the word that was shown, and no other answer teaches anything.
   claim if succeeds and answer is :learn { taught.has(question.doubt.word) }
@@ -105,9 +113,8 @@ pub fn carry_out(
   }
 
   // Only a PICK or a REPLACE that was carried out is remembered, for the word that was shown.
-  claim before Remembered.put(_, offset, word, _) {
-    offset == question.doubt.start
-      and word == question.doubt.word
+  claim before Remembered.put(_, word, _) {
+    word == question.doubt.word
       and Draft.replace returned _
       and answer is :once(:pick(_) | :replace(_)) | :all(:pick(_) | :replace(_))
   }
@@ -120,31 +127,36 @@ pub fn carry_out(
     :once(sent) | :all(sent) => {
       choice = look_up(sent, question.suggestions)
       if answer is :all(_) {
-        correct_all(edit draft, Checker { dictionary, taught }, doubt, choice)
+        correct_all(edit progress.draft, Checker { dictionary, taught }, doubt, choice)
       } else if choice is :skip {
-        draft.keep(doubt.end())
+        progress.draft.keep(doubt.end())
       } else {
-        correct(edit draft, doubt, replacement_for(choice, doubt.word))
+        correct(edit progress.draft, doubt, replacement_for(choice, doubt.word))
       }
 
-      if source_to_remember(choice, doubt.word) is some(source) {
-        memory.put(doubt.start, doubt.word, source)
-      }
+      progress.history.push(remember(edit memory, choice, doubt.word))
     }
     :learn => {
       if not taught.add(doubt.word) { fail Refusal.learned_full }
-      draft.keep(doubt.end())
-      draft.make_final()  // An earlier question may have been about the word that's now learned.
+      progress.draft.keep(doubt.end())
+      progress.make_final()  // An earlier question may have been about the word that's now learned.
     }
-    :undo => {
-      if not draft.can_undo() { fail Refusal.nothing_to_undo }
-      draft.undo()
-      memory.undo(draft.position)  // The draft is back at that answer's word.
-    }
+    :undo => progress.undo(edit memory)
     :finish => return :stop
   }
 
   :go_on
+}
+
+fn Progress.undo(edit self, edit memory: Remembered) {
+  if not @draft.can_undo() { fail Refusal.nothing_to_undo }
+  @draft.undo()
+  if @history.pop() is some(change) { memory.undo(change) }
+}
+
+fn Progress.make_final(edit self) {
+  @draft.make_final()
+  @history = History.new()
 }
 
 // Puts the suggestion that was picked in place of its number.
@@ -167,12 +179,14 @@ fn replacement_for(choice: Choice<Suggestion>, word: Str) -> Text {
   }
 }
 
-fn source_to_remember(choice: Choice<Suggestion>, word: Str) -> Source? {
-  match choice {
+fn remember(edit memory: Remembered, choice: Choice<Suggestion>, word: Str) -> Change? {
+  source = match choice {
     :pick(picked) => picked.source
-    :replace(text) => suggest.typed_source(text, word)
-    :exact(_) | :skip => none
+    :replace(text) => try suggest.typed_source(text, word)
+    :exact(_) | :skip => return none
   }
+
+  memory.put(word, source)
 }
 
 // `later_growth` is what the same answer is about to add further on.

@@ -2,7 +2,7 @@
 import net
 import tasks
 import server/listener { Connection, EndReason }
-import ./answers { Next, carry_out, has_learned_since, was_taught }
+import ./answers { Next, Progress, carry_out, has_learned_since, was_taught }
 import ./background { in_background }
 import ./catalog { Catalog }
 import ./checker { Checker, Doubt }
@@ -152,7 +152,7 @@ fn await_text(draft: Draft) -> List<u8> {
 // after that where the last answer left the draft.
 spec fn is_due_at(from: Size) -> Bool {
   (ask never called and from == 0)
-    or (last ask(_, _, answered, _, _, _) returned :go_on and from == answered.position)
+    or (last ask(_, _, answered, _, _, _) returned :go_on and from == answered.draft.position)
 }
 
 // Asks about each doubtful word in turn, and then sends the document back.
@@ -179,10 +179,10 @@ fn review(
   claim before ask(_, _, _, _, _, _) { protocol.send_document never called }
 
   // Each question is about the next unknown word that isn't settled, and no suggestion has one.
-  claim before ask(_, question, draft, known, _, _) {
+  claim before ask(_, question, progress, known, _, _) {
     spec checker = Checker { dictionary, taught: known }
     any from: Size {
-      is_due_at(from) and is_about_first(question, draft.open_words(checker, from))
+      is_due_at(from) and is_about_first(question, progress.draft.open_words(checker, from))
     }
   }
 
@@ -200,7 +200,8 @@ fn review(
   }
 
   // Its offsets hold the word that it shows, in the document as that was sent.
-  claim before ask(_, question, draft, _, _, _) {
+  claim before ask(_, question, progress, _, _, _) {
+    spec draft = progress.draft
     draft.original == document
       and draft.prose == prose.of(document)
       and draft.position == question.doubt.start
@@ -231,12 +232,14 @@ fn review(
   claim if succeeds { has_learned_since(old taught, taught) }
 
   text = in_background(() => prose.of(document))
-  var draft = Draft.new(document, text)
+  var progress = Progress { draft: Draft.new(document, text) }
   loop {
-    invariant is_due_at(draft.position) and draft.original == document and draft.prose == text
+    invariant is_due_at(progress.draft.position)
+    invariant progress.draft.original == document and progress.draft.prose == text
     invariant has_learned_since(old taught, taught)
 
-    question = await_question(Checker { dictionary, taught }, memory, edit draft) else break
+    question =
+      await_question(Checker { dictionary, taught }, memory, edit progress.draft) else break
     prove not taught.has(question.doubt.word)
     prove every suggestion in question.suggestions {
       suggest.is_written_like(question.doubt.word, suggestion.text)
@@ -246,25 +249,25 @@ fn review(
       Checker { dictionary, taught }.unknown_words(suggestion.text, 0).is_empty()
     }
 
-    if ask(edit connection, question, edit draft, edit taught, dictionary, edit memory) is :stop {
+    if ask(edit connection, question, edit progress, edit taught, dictionary, edit memory)
+        is :stop {
       break
     }
   }
 
-  memory.make_final()
-  protocol.send_document(edit connection, await_text(draft))
+  protocol.send_document(edit connection, await_text(progress.draft))
 }
 
 // Sends the question, and reads answers until one of them can be carried out.
 fn ask(
   edit connection: Connection,
   question: Question,
-  edit draft: Draft,
+  edit progress: Progress,
   edit taught: Learned,
   dictionary: Dictionary,
   edit memory: Remembered,
 ) -> Next {
-  proved require draft.stands_at(question.doubt)
+  proved require progress.draft.stands_at(question.doubt)
 
   // The caller is sent this question first, and then nothing but refusals.
   claim before Connection.send(_, bytes) {
@@ -284,19 +287,20 @@ fn ask(
   claim if succeeds { (result is :stop) == last read_answer returned :finish }
 
   claim if succeeds { has_learned_since(old taught, taught) }
-  claim draft.original == (old draft).original and draft.prose == (old draft).prose
+  claim progress.draft.original == old progress.draft.original
+  claim progress.draft.prose == old progress.draft.prose
   claim if succeeds and result is :go_on {
-    draft.position == question.doubt.end() or last read_answer returned :undo
+    progress.draft.position == question.doubt.end() or last read_answer returned :undo
   }
 
   connection.send(question.line())
   loop {
     invariant identical(taught, old taught) and not carry_out returned _
-    invariant identical(draft, old draft) and learned.add_key never called
+    invariant identical(progress, old progress) and learned.add_key never called
 
     answer = read_answer(edit connection)
     {
-      return carry_out(answer, question, edit draft, edit taught, dictionary, edit memory)
+      return carry_out(answer, question, edit progress, edit taught, dictionary, edit memory)
     } catch Refusal(refusal) {
       refuse(edit connection, refusal)
     }
