@@ -18,34 +18,17 @@ pub spec fn Checker.unknown_words(self, prose: [u8], from: Size) -> [Word] {
     .filter(word => not @dictionary.accepts(word.text) and not @taught.has(word.text))
 }
 
-// Returns the first word at or after `from` that isn't accepted.
-pub fn Checker.next_doubt(self, prose: [u8], from: Size) -> Doubt? {
-  claim if result is some(doubt) {
-    not @dictionary.accepts(doubt.word) and not @taught.has(doubt.word)
-  }
+// Whether a review of the phrase would find nothing to ask about.
+pub fn Checker.accepts_all(self, phrase: Str) -> Bool {
+  claim result == @unknown_words(phrase, 0).is_empty()
 
-  claim if result is some(doubt) {
-    from <= doubt.start
-      and doubt.end() <= prose.size
-      and prose[doubt.start..doubt.end()] == doubt.word.bytes
-  }
+  var at: Size = 0
+  while words.next_word(phrase, at) is some(word) {
+    invariant @unknown_words(phrase, at) == @unknown_words(phrase, 0)
 
-  claim if result is some(doubt) { not doubt.word.is_empty() and not doubt.word.bytes.has(' ') }
-
-  // It's the first unknown word, and the others all come after it. It's none only if there is none.
-  claim match result {
-    some(doubt) => @unknown_words(prose, from)
-      == [Word { start: doubt.start, text: doubt.word }] + @unknown_words(prose, doubt.end())
-    none => @unknown_words(prose, from).is_empty()
-  }
-
-  var at = from
-  while words.next_word(prose, at) is some(word) {
-    invariant @unknown_words(prose, at) == @unknown_words(prose, from)
-
-    if not @accepts(word.text) { return Doubt { start: word.start, word: word.text } }
+    if not @accepts(word.text) { return false }
     at = word.end()
   }
 
-  none
+  true
 }

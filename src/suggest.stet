@@ -104,7 +104,6 @@ fn offer_again(checker: Checker, source: Source, word: Str) -> Suggestion? {
 // `latest` is how the caller last corrected this word.
 pub fn corrections(checker: Checker, word: Str, latest: Source? = none) -> List<Suggestion> {
   // A review of any suggestion would find nothing to ask about.
-  claim every suggestion in result { checker.next_doubt(suggestion.text, 0) is none }
   claim every suggestion in result { checker.unknown_words(suggestion.text, 0).is_empty() }
   claim every suggestion in result { is_written_like(word, suggestion.text) }
   claim result.size <= max_suggestions
@@ -124,7 +123,7 @@ pub fn corrections(checker: Checker, word: Str, latest: Source? = none) -> List<
   usual = guesses(checker, word)
   for guess in usual {
     if suggestions.size == max_suggestions { break }
-    if checker.next_doubt(guess.text, 0) is not none { continue }
+    if not checker.accepts_all(guess.text) { continue }
     if has_banned_word(checker, guess.text) { continue }
     if first is some(again) and writing.normalize(again.text) == writing.normalize(guess.text) {
       continue
@@ -171,5 +170,5 @@ pub fn correction_from(checker: Checker, source: Source, word: Str) -> Text? {
     :split(first_key) => try split_after(first_key, word)
   }
 
-  if checker.next_doubt(guess, 0) is none { guess } else { none }
+  if checker.accepts_all(guess) { guess } else { none }
 }

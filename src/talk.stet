@@ -86,7 +86,9 @@ fn next_question(checker: Checker, memory: Remembered, draft: Draft) -> (Passage
   }
 
   claim if result.1 is some(question) {
-    every suggestion in question.suggestions { checker.next_doubt(suggestion.text, 0) is none }
+    every suggestion in question.suggestions {
+      checker.unknown_words(suggestion.text, 0).is_empty()
+    }
   }
 
   claim if result.1 is some(Question { doubt, suggestions }) {
