@@ -1,6 +1,6 @@
 // Carries out the caller's answer to a question.
 import ./background { in_background }
-import ./checker { Checker, Doubt }
+import ./checker { Checker }
 import ./dictionary { Dictionary }
 import ./draft { Draft }
 import ./learned { Learned }
@@ -8,6 +8,7 @@ import ./protocol { Answer, Choice, Question, Refusal }
 import ./remembered { Change, History, Remembered }
 import ./repeats
 import ./suggest { Suggestion }
+import ./words { Word }
 import ./writing
 
 // Whether LEARN was carried out for a word with this key. `carry_out` claims that only it adds one.
@@ -32,15 +33,15 @@ spec fn asks_for(choice: Choice<Int>, question: Question, replacement: [u8]) -> 
   match choice {
     :pick(number) => 1 <= number <= question.suggestions.size
       and replacement == question.suggestions[number - 1].text.bytes
-    :replace(text) => replacement == writing.adapt_typed(text, question.doubt.word).bytes
+    :replace(text) => replacement == writing.adapt_typed(text, question.word.text).bytes
     :exact(text) => replacement == text.bytes
-    :skip => replacement == question.doubt.word.bytes
+    :skip => replacement == question.word.text.bytes
   }
 }
 
 // Whether the replacement would take the document past the 8 MiB that README.md allows.
-spec fn is_too_much(draft: Draft, doubt: Doubt, replacement: Str) -> Bool {
-  draft.text().size - doubt.word.size + replacement.size > 8 << 20
+spec fn is_too_much(draft: Draft, word: Word, replacement: Str) -> Bool {
+  draft.text().size - word.text.size + replacement.size > 8 << 20
 }
 
 pub fn carry_out(
@@ -51,12 +52,12 @@ pub fn carry_out(
   dictionary: Dictionary,
   edit memory: Remembered,
 ) -> Next {
-  proved require progress.draft.stands_at(question.doubt)
+  proved require progress.draft.stands_at(question.word)
   claim progress.draft.original == (old progress.draft).original
     and progress.draft.prose == (old progress.draft).prose
   claim if succeeds { (result is :stop) == (answer is :finish) }
   claim if succeeds and answer is :once(_) | :all(_) | :learn {
-    progress.draft.position == question.doubt.end()
+    progress.draft.position == question.word.end()
   }
 
   // Only an answer that asks for it changes the document, and without ALL, just in the word's
@@ -67,7 +68,7 @@ pub fn carry_out(
 
   claim Draft.replace.calls.size <= 1
   claim before Draft.replace(changed, end, replacement) {
-    changed.position == question.doubt.start and end == question.doubt.end() and match answer {
+    changed.position == question.word.start and end == question.word.end() and match answer {
       :once(choice) | :all(choice) => asks_for(choice, question, replacement)
       :learn | :finish | :undo => false
     }
@@ -84,12 +85,12 @@ pub fn carry_out(
   claim if fails {
     match answer {
       :once(:pick(number)) => not 1 <= number <= question.suggestions.size
-        or is_too_much(progress.draft, question.doubt, question.suggestions[number - 1].text)
+        or is_too_much(progress.draft, question.word, question.suggestions[number - 1].text)
       :once(:replace(text)) =>
-        is_too_much(progress.draft, question.doubt, writing.adapt_typed(text, question.doubt.word))
-      :once(:exact(text)) => is_too_much(progress.draft, question.doubt, text)
+        is_too_much(progress.draft, question.word, writing.adapt_typed(text, question.word.text))
+      :once(:exact(text)) => is_too_much(progress.draft, question.word, text)
       :all(_) => true
-      :learn => taught.total_size + question.doubt.word.size > 256 << 10
+      :learn => taught.total_size + question.word.text.size > 256 << 10
       :undo => not progress.draft.can_undo()
       :once(:skip) | :finish => false
     }
@@ -102,9 +103,9 @@ pub fn carry_out(
   claim if succeeds and answer is :learn { not progress.draft.can_undo() }
 
   // LEARN teaches the word that was shown, and no other answer teaches anything.
-  claim if succeeds and answer is :learn { taught.has(question.doubt.word) }
+  claim if succeeds and answer is :learn { taught.has(question.word.text) }
   claim before learned.add_key(_, key) {
-    answer is :learn and key == learned.key_of(question.doubt.word)
+    answer is :learn and key == learned.key_of(question.word.text)
   }
 
   claim if succeeds { has_learned_since(old taught, taught) }
@@ -113,8 +114,8 @@ pub fn carry_out(
   }
 
   // Only a PICK or a REPLACE that was carried out is remembered, for the word that was shown.
-  claim before Remembered.put(_, word, _) {
-    word == question.doubt.word
+  claim before Remembered.put(_, corrected, _) {
+    corrected == question.word.text
       and Draft.replace returned _
       and answer is :once(:pick(_) | :replace(_)) | :all(:pick(_) | :replace(_))
   }
@@ -122,23 +123,23 @@ pub fn carry_out(
   claim before Remembered.undo(_, _) { answer is :undo and Draft.undo returned _ }
   claim if fails { identical(memory, old memory) }
 
-  doubt = question.doubt
+  word = question.word
   match answer {
     :once(sent) | :all(sent) => {
       choice = look_up(sent, question.suggestions)
       if answer is :all(_) {
-        correct_all(edit progress.draft, Checker { dictionary, taught }, doubt, choice)
+        correct_all(edit progress.draft, Checker { dictionary, taught }, word, choice)
       } else if choice is :skip {
-        progress.draft.keep(doubt.end())
+        progress.draft.keep(word.end())
       } else {
-        correct(edit progress.draft, doubt, replacement_for(choice, doubt.word))
+        correct(edit progress.draft, word, replacement_for(choice, word.text))
       }
 
-      progress.history.push(remember(edit memory, choice, doubt.word))
+      progress.history.push(remember(edit memory, choice, word.text))
     }
     :learn => {
-      if not taught.add(doubt.word) { fail Refusal.learned_full }
-      progress.draft.keep(doubt.end())
+      if not taught.add(word.text) { fail Refusal.learned_full }
+      progress.draft.keep(word.end())
       progress.make_final()  // An earlier question may have been about the word that's now learned.
     }
     :undo => progress.undo(edit memory)
@@ -190,21 +191,21 @@ fn remember(edit memory: Remembered, choice: Choice<Suggestion>, word: Str) -> C
 }
 
 // `later_growth` is what the same answer is about to add further on.
-fn correct(edit draft: Draft, doubt: Doubt, replacement: Str, later_growth: Int = 0) {
-  proved require draft.stands_at(doubt)
+fn correct(edit draft: Draft, word: Word, replacement: Str, later_growth: Int = 0) {
+  proved require draft.stands_at(word)
   claim if succeeds { draft.text().size + later_growth <= 8 << 20 }
 
-  if draft.size - doubt.word.size + replacement.size + later_growth > protocol.max_corrected_size {
+  if draft.size - word.text.size + replacement.size + later_growth > protocol.max_corrected_size {
     fail Refusal.too_large
   }
 
-  draft.replace(doubt.end(), replacement)
+  draft.replace(word.end(), replacement)
 }
 
-fn correct_all(edit draft: Draft, checker: Checker, doubt: Doubt, choice: Choice<Suggestion>) {
-  proved require draft.stands_at(doubt)
+fn correct_all(edit draft: Draft, checker: Checker, word: Word, choice: Choice<Suggestion>) {
+  proved require draft.stands_at(word)
   claim if fails { identical(draft, old draft) }
-  claim if succeeds { draft.follows(old draft) and draft.position == doubt.end() }
+  claim if succeeds { draft.follows(old draft) and draft.position == word.end() }
 
   claim if succeeds { draft.text().size <= 8 << 20 }
   claim Draft.replace.calls.size <= 1
@@ -213,11 +214,11 @@ fn correct_all(edit draft: Draft, checker: Checker, doubt: Doubt, choice: Choice
   // It settles nothing but spellings of this word that would have been questioned.
   claim every spelling: Text {
     draft.settled.get(spelling) == (old draft).settled.get(spelling)
-      or (repeats.is_repeat(checker, doubt, spelling) and not (old draft).settled.has(spelling))
+      or (repeats.is_repeat(checker, word, spelling) and not (old draft).settled.has(spelling))
   }
 
-  found = in_background(() => repeats.settlement(draft, checker, doubt, choice))
+  found = in_background(() => repeats.settlement(draft, checker, word, choice))
   later = found else fail Refusal.too_large
-  correct(edit draft, doubt, replacement_for(choice, doubt.word), later.growth)
+  correct(edit draft, word, replacement_for(choice, word.text), later.growth)
   draft.settle(later)
 }

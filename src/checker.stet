@@ -7,11 +7,6 @@ pub data Checker { dictionary: read Dictionary, taught: read Learned }
 
 pub fn Checker.accepts(self, word: Str) -> Bool { @dictionary.accepts(word) or @taught.has(word) }
 
-// A word to ask the caller about. `start` is its offset in the document, in bytes.
-pub data Doubt { start: Size, word: Text }
-
-pub fn Doubt.end(self) -> Int { @start + @word.size }
-
 // The words from `from` on that are neither in the dictionary nor learned, in order.
 pub spec fn Checker.unknown_words(self, prose: [u8], from: Size) -> [Word] {
   words.words_from(prose, from)

@@ -1,5 +1,5 @@
 // A document that is being corrected, from its start to its end.
-import ./checker { Checker, Doubt }
+import ./checker { Checker }
 import ./words { Word }
 
 part proofs/draft
@@ -87,11 +87,11 @@ pub spec fn Draft.is_open_to(self, end: Int) -> Bool {
     and @text_from(@position) == @original[@position..end] + @text_from(end)
 }
 
-pub spec fn Draft.stands_at(self, doubt: Doubt) -> Bool {
+pub spec fn Draft.stands_at(self, word: Word) -> Bool {
   opaque
-  @position == doubt.start
-    and @is_open_to(doubt.end())
-    and @original[doubt.start..doubt.end()] == doubt.word.bytes
+  @position == word.start
+    and @is_open_to(word.end())
+    and @original[word.start..word.end()] == word.text.bytes
 }
 
 // Whether `earlier` is the draft as it was just before the latest answer that still stands.
@@ -121,30 +121,38 @@ pub fn Draft.new(original: [u8], prose: [u8]) -> Draft {
   Draft { original, prose, size: original.size }
 }
 
-// The next part of a draft's text. It runs to the start of `doubt`, or else to the end.
-pub data Passage { text: List<u8>, doubt: Doubt? }
+// The next part of a draft's text. It runs to the word that lies between the offsets `stop`, or
+// else to the end. It's made on another thread, which can't hand back a borrow such as a Word.
+pub data Passage { text: List<u8>, stop: (Size, Size)? }
+
+pub fn Passage.word_after(self, original: [u8]) -> Word? {
+  from original
+
+  (start, end) = try @stop
+  bytes = try original.slice(start, end)
+  Word { start, text: try bytes.utf8() }
+}
 
 pub spec fn Draft.leads_with(self, passage: Passage) -> Bool {
-  doubt = passage.doubt else return @text_from(@position) == passage.text
-  @position <= doubt.start
-    and doubt.end() <= @original.size
-    and @original[doubt.start..doubt.end()] == doubt.word.bytes
-    and @text_from(@position) == passage.text + @text_from(doubt.start)
-    and @text_from(doubt.start) == doubt.word.bytes + @text_from(doubt.end())
+  if passage.stop is none { return @text_from(@position) == passage.text }
+  word = passage.word_after(@original) else return false
+  @position <= word.start
+    and word.end() <= @original.size
+    and @original[word.start..word.end()] == word.text.bytes
+    and @text_from(@position) == passage.text + @text_from(word.start)
+    and @text_from(word.start) == word.text.bytes + @text_from(word.end())
 }
 
 // Reads on to the first word that's neither settled nor accepted, or with no checker, to the end.
 pub fn Draft.next_passage(self, checker: Checker?) -> Passage {
   claim @leads_with(result)
   claim match checker {
-    some(known) => match result.doubt {
-      some(doubt) => @open_words(known, @position).first()
-          == Word { start: doubt.start, text: doubt.word }
-        and not known.taught.has(doubt.word)
-        and not known.dictionary.accepts(doubt.word)
-      none => @open_words(known, @position).is_empty()
-    }
-    none => result.doubt is none
+    some(known) => result.word_after(@original) == @open_words(known, @position).first()
+    none => result.stop is none
+  }
+
+  claim if checker is some(known) and result.word_after(@original) is some(word) {
+    not known.taught.has(word.text) and not known.dictionary.accepts(word.text)
   }
 
   var text = List<u8>(), copied = @position, at = @position
@@ -162,24 +170,24 @@ pub fn Draft.next_passage(self, checker: Checker?) -> Passage {
     } else if checker is some(known) and not known.accepts(word.text) {
       text.extend(@original[copied..word.start])
       prove @original[word.start..word.end()] == word.text.bytes
-      return Passage { text, doubt: Doubt { start: word.start, word: word.text } }
+      return Passage { text, stop: (word.start, word.end()) }
     }
 
     at = word.end()
   }
 
   text.extend(@original[copied..])
-  Passage { text, doubt: none }
+  Passage { text, stop: none }
 }
 
 pub fn Draft.advance(edit self, passage: Passage) {
   proved require @leads_with(passage)
   claim @text() == (old self).text()
   claim @has_history_of(old self) and identical(@settled, old @settled)
-  claim if passage.doubt is some(doubt) { @stands_at(doubt) }
+  claim if passage.word_after(@original) is some(word) { @stands_at(word) }
 
   @done.extend(passage.text)
-  @position = passage.doubt?.start else @original.size
+  @position = if passage.stop is some((start, _)) { start } else { @original.size }
 }
 
 // Replaces the original's bytes from here to `end`, as an answer that can be taken back.

@@ -7,7 +7,7 @@ fn Draft.next_word(edit self) -> Text? {
   taught = Learned.new()
   passage = @next_passage(Checker { dictionary, taught })
   @advance(passage)
-  passage.doubt?.word
+  passage.word_after(@original)?.text
 }
 
 fn Draft.settle_word(edit self, spelling: Text, replacement: Text) {

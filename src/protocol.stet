@@ -1,7 +1,7 @@
 // What callers send and what they're told, and how both are written on the wire.
 import server/listener { Connection }
-import ./checker { Doubt }
 import ./suggest { Suggestion }
+import ./words { Word }
 
 pub const max_line_size = 4096
 pub const max_document_size = 4 << 20
@@ -106,11 +106,11 @@ pub fn read_command(edit connection: Connection) -> Command {
   parse_line(line.utf8() else return :unknown)
 }
 
-pub data Question { doubt: Doubt, suggestions: List<Suggestion> }
+pub data Question { word: Word, suggestions: List<Suggestion> }
 
 pub fn Question.line(self) -> Text {
   // The line shows this question's own offset and word, and its suggestions in their order.
-  spec shown = "UNKNOWN ".bytes + signed_decimal(@doubt.start) + " ".bytes + @doubt.word.bytes
+  spec shown = "UNKNOWN ".bytes + signed_decimal(@word.start) + " ".bytes + @word.text.bytes
   claim if @suggestions.is_empty() { result.bytes == shown + "\n".bytes }
   claim if not @suggestions.is_empty() {
     result.bytes
@@ -122,7 +122,7 @@ pub fn Question.line(self) -> Text {
 
   texts = @suggestions.map(offered => offered.text)
   offer = if texts.is_empty() { "" } else { ": {texts.join(", ")}" }
-  "UNKNOWN {@doubt.start} {@doubt.word}{offer}\n"
+  "UNKNOWN {@word.start} {@word.text}{offer}\n"
 }
 
 pub fn send_document(edit connection: Connection, document: [u8]) {

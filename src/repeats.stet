@@ -1,10 +1,10 @@
 // Works out what ALL does to the later occurrences of a word.
-import ./checker { Checker, Doubt }
+import ./checker { Checker }
 import ./draft { Draft, Replacements, Settlement, settlement_of }
 import ./learned
 import ./protocol { Choice }
 import ./suggest { Suggestion }
-import ./words
+import ./words { Word }
 import ./writing
 
 // Whether the choice may put `replacement` in the place of an occurrence that's spelled `word`.
@@ -49,9 +49,9 @@ fn spellings_from(prose: [u8], from: Size) -> Set<Str> {
   spellings
 }
 
-// Whether the spelling is the doubtful word, and would be questioned.
-pub spec fn is_repeat(checker: Checker, doubt: Doubt, spelling: Str) -> Bool {
-  learned.key_of(spelling) == learned.key_of(doubt.word)
+// Whether the spelling is the word that was asked about, and would be questioned.
+pub spec fn is_repeat(checker: Checker, asked: Word, spelling: Str) -> Bool {
+  learned.key_of(spelling) == learned.key_of(asked.text)
     and not checker.dictionary.accepts(spelling)
     and not checker.taught.has(spelling)
 }
@@ -61,22 +61,22 @@ pub spec fn is_repeat(checker: Checker, doubt: Doubt, spelling: Str) -> Bool {
 pub fn settlement(
   draft: Draft,
   checker: Checker,
-  doubt: Doubt,
+  asked: Word,
   choice: Choice<Suggestion>,
 ) -> Settlement? {
-  claim if result is some(found) { draft.can_settle(found, doubt.end()) }
+  claim if result is some(found) { draft.can_settle(found, asked.end()) }
   claim if result is some(found) {
     every spelling, replacement in found.replacements {
-      is_repeat(checker, doubt, spelling) and gives(choice, checker, spelling, replacement)
+      is_repeat(checker, asked, spelling) and gives(choice, checker, spelling, replacement)
     }
   }
 
-  key = learned.key_of(doubt.word)
+  key = learned.key_of(asked.text)
   var replacements: Replacements = Map(), total_size = 0
-  for spelling in spellings_from(draft.prose, doubt.end()) {
+  for spelling in spellings_from(draft.prose, asked.end()) {
     invariant every word, text in replacements {
       not draft.settled.has(word)
-        and is_repeat(checker, doubt, word)
+        and is_repeat(checker, asked, word)
         and gives(choice, checker, word, text)
     }
 
@@ -88,5 +88,5 @@ pub fn settlement(
     replacements[spelling] = replacement
   }
 
-  settlement_of(replacements, draft.prose, doubt.end())
+  settlement_of(replacements, draft.prose, asked.end())
 }

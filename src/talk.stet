@@ -5,15 +5,14 @@ import server/listener { Connection, EndReason }
 import ./answers { Next, Progress, carry_out, has_learned_since, was_taught }
 import ./background { in_background }
 import ./catalog { Catalog }
-import ./checker { Checker, Doubt }
+import ./checker { Checker }
 import ./dictionary { Dictionary }
 import ./draft { Draft, Passage }
 import ./learned { Learned }
 import ./prose
 import ./protocol { Answer, Goodbye, Question, Refusal }
 import ./remembered { Remembered }
-import ./suggest
-import ./words { Word }
+import ./suggest { Suggestion }
 
 pub const options: listener.Options = listener.Options {
   idle_timeout: 30m,  // A person may be thinking about a word.
@@ -77,70 +76,54 @@ fn serve_commands(edit connection: Connection, catalog: Catalog) {
   }
 }
 
-// Returns the text up to the next doubtful word, and the question about that word.
-fn next_question(checker: Checker, memory: Remembered, draft: Draft) -> (Passage, Question?) {
+// Returns the text up to the next doubtful word, and the suggestions for that word.
+fn search(checker: Checker, memory: Remembered, draft: Draft) -> (Passage, List<Suggestion>) {
+  spec found = result.0.word_after(draft.original)
+  claim draft.leads_with(result.0) and found == draft.open_words(checker, draft.position).first()
+
   // The caller is never asked about a word that it has taught, or that's in the dictionary.
-  claim if result.1 is some(question) {
-    not checker.taught.has(question.doubt.word)
-      and not checker.dictionary.accepts(question.doubt.word)
+  claim if found is some(word) {
+    not checker.taught.has(word.text) and not checker.dictionary.accepts(word.text)
   }
 
-  claim if result.1 is some(question) {
-    every suggestion in question.suggestions {
-      checker.unknown_words(suggestion.text, 0).is_empty()
-    }
-  }
-
-  claim if result.1 is some(Question { doubt, suggestions }) {
-    every suggestion in suggestions { suggest.is_written_like(doubt.word, suggestion.text) }
-  }
-
-  claim if result.1 is none { draft.open_words(checker, draft.position).is_empty() }
-  claim draft.leads_with(result.0) and result.0.doubt == result.1?.doubt
-  claim if result.1 is some(question) {
-    is_about_first(question, draft.open_words(checker, draft.position))
+  claim every suggestion in result.1 { checker.unknown_words(suggestion.text, 0).is_empty() }
+  claim if found is some(word) {
+    every suggestion in result.1 { suggest.is_written_like(word.text, suggestion.text) }
   }
 
   passage = draft.next_passage(checker)
-  doubt = passage.doubt else return (passage, none)
-  suggestions = suggest.corrections(checker, doubt.word, memory.get(doubt.word))
-  question = Question { suggestions, doubt }
-  (passage, question)
-}
-
-spec fn is_about_first(question: Question, unknown: [Word]) -> Bool {
-  unknown.first() == Word { start: question.doubt.start, text: question.doubt.word }
+  word = passage.word_after(draft.original) else return (passage, [])
+  suggestions = suggest.corrections(checker, word.text, memory.get(word.text))
+  (passage, suggestions)
 }
 
 // Hands the search to another thread, and moves the draft on to what it found.
 fn await_question(checker: Checker, memory: Remembered, edit draft: Draft) -> Question? {
-  spec open = (old draft).open_words(checker, (old draft).position)
+  from draft
   claim if succeeds {
-    match result {
-      some(question) => is_about_first(question, open)
-      none => open.is_empty()
-    }
+    result?.word == (old draft).open_words(checker, (old draft).position).first()
   }
 
-  claim if succeeds and result is some(question) { draft.stands_at(question.doubt) }
-  claim if succeeds and result is some(question) { not checker.taught.has(question.doubt.word) }
+  claim if succeeds and result is some(question) { draft.stands_at(question.word) }
+  claim if succeeds and result is some(question) { not checker.taught.has(question.word.text) }
   claim if succeeds and result is some(question) {
     every suggestion in question.suggestions {
       checker.unknown_words(suggestion.text, 0).is_empty()
     }
   }
 
-  claim if succeeds and result is some(Question { doubt, suggestions }) {
-    every suggestion in suggestions { suggest.is_written_like(doubt.word, suggestion.text) }
+  claim if succeeds and result is some(Question { word, suggestions }) {
+    every suggestion in suggestions { suggest.is_written_like(word.text, suggestion.text) }
   }
 
   // Moving on changes neither the text, nor what's settled, nor what can be taken back.
   claim draft.text() == (old draft).text() and identical(draft.settled, (old draft).settled)
   claim draft.has_history_of(old draft)
 
-  (passage, question) = in_background(() => next_question(checker, memory, draft))
+  (passage, suggestions) = in_background(() => search(checker, memory, draft))
+  word = passage.word_after(draft.original)
   draft.advance(passage)
-  question
+  Question { word: try word, suggestions }
 }
 
 // Only settled words make this a search, which needs another thread.
@@ -184,7 +167,7 @@ fn review(
   claim before ask(_, question, progress, known, _, _) {
     spec checker = Checker { dictionary, taught: known }
     any from: Size {
-      is_due_at(from) and is_about_first(question, progress.draft.open_words(checker, from))
+      is_due_at(from) and progress.draft.open_words(checker, from).first() == question.word
     }
   }
 
@@ -197,7 +180,7 @@ fn review(
   // They follow the word's capitalization.
   claim before ask(_, question, _, _, _, _) {
     every suggestion in question.suggestions {
-      suggest.is_written_like(question.doubt.word, suggestion.text)
+      suggest.is_written_like(question.word.text, suggestion.text)
     }
   }
 
@@ -206,9 +189,9 @@ fn review(
     spec draft = progress.draft
     draft.original == document
       and draft.prose == prose.of(document)
-      and draft.position == question.doubt.start
-      and question.doubt.end() <= document.size
-      and document[question.doubt.start..question.doubt.end()] == question.doubt.word.bytes
+      and draft.position == question.word.start
+      and question.word.end() <= document.size
+      and document[question.word.start..question.word.end()] == question.word.text.bytes
   }
 
   // The review ends only when the caller says so, or when every unknown word that's left is
@@ -226,7 +209,7 @@ fn review(
 
   // No question is about a word that was learned, in this review or before it.
   claim before ask(_, question, _, _, _, _) {
-    if learned.key_of(question.doubt.word) returns key {
+    if learned.key_of(question.word.text) returns key {
       not (old taught).has_key(key) and not was_taught(key)
     }
   }
@@ -242,9 +225,9 @@ fn review(
 
     question =
       await_question(Checker { dictionary, taught }, memory, edit progress.draft) else break
-    prove not taught.has(question.doubt.word)
+    prove not taught.has(question.word.text)
     prove every suggestion in question.suggestions {
-      suggest.is_written_like(question.doubt.word, suggestion.text)
+      suggest.is_written_like(question.word.text, suggestion.text)
     }
 
     prove every suggestion in question.suggestions {
@@ -269,7 +252,7 @@ fn ask(
   dictionary: Dictionary,
   edit memory: Remembered,
 ) -> Next {
-  proved require progress.draft.stands_at(question.doubt)
+  proved require progress.draft.stands_at(question.word)
 
   // The caller is sent this question first, and then nothing but refusals.
   claim before Connection.send(_, bytes) {
@@ -292,7 +275,7 @@ fn ask(
   claim progress.draft.original == old progress.draft.original
   claim progress.draft.prose == old progress.draft.prose
   claim if succeeds and result is :go_on {
-    progress.draft.position == question.doubt.end() or last read_answer returned :undo
+    progress.draft.position == question.word.end() or last read_answer returned :undo
   }
 
   connection.send(question.line())
