@@ -101,6 +101,8 @@ fn Line.role(self, above: Line?, strays: Set<Int>) -> Role {
 // A block runs to its closing fence, or to the end of the quote that it's in. Returns where the
 // line after it starts.
 fn blank_out_block(edit prose: [u8], document: [u8], opening: Line, fence: Fence) -> Size {
+  claim is_blanked_from(prose, old prose)
+
   prose[opening.start..opening.end()].fill(' ')
   var at = opening.next_start
   while line_at(document, at) is some(line) and line.quote_depth >= fence.quote_depth {
