@@ -1,57 +1,21 @@
 // Whole conversations with the real main, on a simulated network and clock.
 import tasks
-import server/scenarios { checkpoint, close, run_command, send_sigterm, wait, write_bytes }
-
-const english_aff = """
-  PFX U Y 1
-  PFX U 0 un .
-  SFX S Y 2
-  SFX S y ies [^aeiou]y
-  SFX S 0 s [^y]
-  """
-
-fn english_dic() -> Text {
-  stems = "a and at cat/S city/S doesn't in lock/US lot Paris sat see sheep the"
-  "14\n{stems.replace(" ", "\n")}"
-}
-
-fn with_server(scenario: fn()) {
-  dic = english_dic()
-  scenarios.run(
-    main,
-    settings: ["--listen", "127.0.0.1:8090", "--dictionaries", "words"],
-    files: [
-      ("words/fr.aff", "".bytes),
-      ("words/fr.dic", "3\nle\nchat\nécole\n".bytes),
-      ("words/en.aff", english_aff.bytes),
-      ("words/en.dic", dic.bytes),
-      ("words/README", "This isn't a dictionary.".bytes),
-    ],
-    scenario,
-  )
-}
-
-// Sends text on the named connection, and returns what arrives within a second.
-fn send(caller: Str, text: [u8]) -> Text { write_bytes(caller, text, 1s).bytes().utf8_lossy() }
-
-fn connect(caller: Str) { expect send(caller, "") == "READY spelling 1\n" }
-
-// Sends text that should end the session, and returns the server's last words.
-fn last_words(caller: Str, text: [u8]) -> Text {
-  reply = write_bytes(caller, text, 1s)
-  expect reply.is_closed()
-  reply.bytes().utf8_lossy()
+import server/scenarios { checkpoint, close, run_command, send_sigterm, wait }
+import ./conversations/helpers {
+  answer_expected, begin, connect, done, exchange, expect_questions, expect_replies, Files,
+  last_words, learned_full, no_dictionary, no_such_suggestion, not_reviewing, nothing_to_undo,
+  review, sample, send, too_large, unknown_dictionary, with_dictionary, with_small_dictionaries,
 }
 
 test "a caller is greeted, and can quit" with scenarios {
-  with_server(() => {
+  with_small_dictionaries(() => {
     connect("ann")
     expect last_words("ann", each("QUIT\n", "quit\r\n")) == "BYE quit\n"
   })
 }
 
 test "a line that isn't a command ends the session" with scenarios {
-  with_server(() => {
+  with_small_dictionaries(() => {
     connect("ann")
     expect last_words("ann", each("HELO there\nQUIT\n", "QUIT now\n", "\n")) == "BYE bad-command\n"
     connect("bob")
@@ -60,7 +24,7 @@ test "a line that isn't a command ends the session" with scenarios {
 }
 
 test "a caller has half an hour to think" with scenarios {
-  with_server(() => {
+  with_small_dictionaries(() => {
     connect("ann")
     wait(29m)
     expect send("ann", "") == ""
@@ -70,7 +34,7 @@ test "a caller has half an hour to think" with scenarios {
 }
 
 test "a shutdown doesn't wait for an idle caller" with scenarios {
-  with_server(() => {
+  with_small_dictionaries(() => {
     connect("ann")
     since = checkpoint()
     send_sigterm()
@@ -80,12 +44,11 @@ test "a shutdown doesn't wait for an idle caller" with scenarios {
 }
 
 test "a caller chooses among the dictionaries in the folder" with scenarios {
-  with_server(() => {
+  with_small_dictionaries(() => {
     connect("ann")
     expect send("ann", "DICTIONARIES\n") == "DICTIONARIES en fr\n"
     expect send("ann", "USE fr\n") == "OK\n"
-    expect send("ann", each("USE de\n", "USE ../words/en\n", "USE \n"))
-      == "ERROR unknown-dictionary DICTIONARIES lists the names\n"
+    expect send("ann", each("USE de\n", "USE ../words/en\n", "USE \n")) == unknown_dictionary
   })
 }
 
@@ -109,21 +72,8 @@ test "the server doesn't start with a dictionary that it can't use" with scenari
   }
 }
 
-fn review_command(document: [u8]) -> List<u8> {
-  concat(["REVIEW {document.size}\n", document, "\n"])
-}
-
-fn review(caller: Str, document: [u8]) -> Text { send(caller, review_command(document)) }
-
-fn done(document: Str) -> Text { "DONE {document.size}\n{document}\n" }
-
-fn begin(caller: Str) {
-  connect(caller)
-  expect send(caller, "USE en\n") == "OK\n"
-}
-
 test "a review stops at each unknown word, and returns the corrected document" with scenarios {
-  with_server(() => {
+  with_small_dictionaries(() => {
     begin("ann")
     expect review("ann", "Zzzz cats  qqqq\r\n\tXXXX, Jjjj unlocks Wwww.") == "UNKNOWN 0 Zzzz\n"
     expect send("ann", "REPLACE the\n") == "UNKNOWN 11 qqqq\n"
@@ -137,7 +87,7 @@ test "a review stops at each unknown word, and returns the corrected document" w
 }
 
 test "FINISH keeps the corrections so far, and leaves the rest alone" with scenarios {
-  with_server(() => {
+  with_small_dictionaries(() => {
     begin("ann")
     expect review("ann", "zzzz zzzz zzzz zzzz") == "UNKNOWN 0 zzzz\n"
     expect send("ann", "EXACT \n") == "UNKNOWN 5 zzzz\n"
@@ -146,24 +96,24 @@ test "FINISH keeps the corrections so far, and leaves the rest alone" with scena
 }
 
 test "bytes that aren't text come back as they were" with scenarios {
-  with_server(() => {
+  with_small_dictionaries(() => {
     begin("ann")
     odd = concat([" caf", [u8(0xe9), 0, 0xff, 0x0d], "\nQUIT\n"])
     expect review("ann", concat([odd, "zzzz", odd])) == "UNKNOWN 9 QUIT\n"
-    expect write_bytes("ann", "SKIP\nREPLACE cat\nFINISH\n", 1s).bytes()
+    expect exchange("ann", "SKIP\nREPLACE cat\nFINISH\n")
       == concat(["UNKNOWN 14 zzzz\nUNKNOWN 27 QUIT\nDONE 31\n", odd, "cat", odd, "\n"])
   })
 }
 
 test "a command at the wrong time is refused, and changes nothing" with scenarios {
-  with_server(() => {
+  with_small_dictionaries(() => {
     connect("ann")
-    expect review("ann", "QUIT\n") == "ERROR no-dictionary choose one with USE first\n"
-    expect send("ann", "SKIP\n") == "ERROR not-reviewing send a document with REVIEW first\n"
-    expect send("ann", "USE en\nUSE de\n").starts_with("OK\nERROR unknown-dictionary")
+    expect review("ann", "QUIT\n") == no_dictionary
+    expect send("ann", "SKIP\n") == not_reviewing
+    expect send("ann", "USE en\nUSE de\n") == "OK\n{unknown_dictionary}"
     expect review("ann", "the zzzz") == "UNKNOWN 4 zzzz\n"
     for slip in ["USE fr", "DICTIONARIES", "REVIEW 5\nSKIP\n", "SKPI", "REPLACE", "REPLACE ", ""] {
-      expect send("ann", "{slip}\n") == "ERROR answer-expected answer for the word, or FINISH\n"
+      expect send("ann", "{slip}\n") == answer_expected
     }
 
     expect send("ann", "REPLACE cat\n") == done("the cat")
@@ -171,28 +121,27 @@ test "a command at the wrong time is refused, and changes nothing" with scenario
 }
 
 test "a replacement that isn't UTF-8 is refused, and changes nothing" with scenarios {
-  with_server(() => {
+  with_small_dictionaries(() => {
     begin("ann")
     expect review("ann", "the zzzz") == "UNKNOWN 4 zzzz\n"
-    expect send("ann", concat(["EXACT caf", [u8(0xe9)], "\n"]))
-      == "ERROR answer-expected answer for the word, or FINISH\n"
+    expect send("ann", concat(["EXACT caf", [u8(0xe9)], "\n"])) == answer_expected
     expect send("ann", "SKIP\n") == done("the zzzz")
   })
 }
 
 test "a word that there's no room to learn is refused, and is questioned again" with scenarios {
-  with_server(() => {
+  with_small_dictionaries(() => {
     begin("ann")
     long = "z".repeat((256 << 10) - 3)
     expect review("ann", "{long} qqqq qqqq") == "UNKNOWN 0 {long}\n"
     expect send("ann", "LEARN\n") == "UNKNOWN {long.size + 1} qqqq\n"
-    expect send("ann", "LEARN\n") == "ERROR learned-full this session has no room for the word\n"
+    expect send("ann", "LEARN\n") == learned_full
     expect send("ann", "SKIP\n") == "UNKNOWN {long.size + 6} qqqq\n"
   })
 }
 
 test "a wrong size ends the session" with scenarios {
-  with_server(() => {
+  with_small_dictionaries(() => {
     begin("ann")
     wrong = each("REVIEW\n", "REVIEW \n", "REVIEW -1\n", "REVIEW 1 2\n", "REVIEW 2\nzzzz\nSKIP\n")
     expect last_words("ann", wrong) == "BYE bad-size\n"
@@ -200,14 +149,14 @@ test "a wrong size ends the session" with scenarios {
 }
 
 test "a document over the limit ends the session" with scenarios {
-  with_server(() => {
+  with_small_dictionaries(() => {
     begin("ann")
     expect last_words("ann", "REVIEW {each("4194305", "9".repeat(30))}\n") == "BYE too-large\n"
   })
 }
 
 test "a review passes over addresses and marked code" with scenarios {
-  with_server(() => {
+  with_small_dictionaries(() => {
     begin("ann")
     start = "See http://zzzz.org, zzzz@zzzz.org and `zzzz`:\n```\nzzzz\n```\n"
     expect review("ann", "{start}zzzz") == "UNKNOWN {start.size} zzzz\n"
@@ -216,7 +165,7 @@ test "a review passes over addresses and marked code" with scenarios {
 }
 
 test "a learned word isn't questioned again, in any document or dictionary" with scenarios {
-  with_server(() => {
+  with_small_dictionaries(() => {
     begin("ann")
     expect review("ann", "Zzzz zzzz ZZZZ zzzzs") == "UNKNOWN 0 Zzzz\n"
     expect send("ann", "LEARN\n") == "UNKNOWN 15 zzzzs: Zzzz\n"
@@ -227,7 +176,7 @@ test "a learned word isn't questioned again, in any document or dictionary" with
 }
 
 test "callers that review at once keep their own documents and learned words" with scenarios {
-  with_server(() => {
+  with_small_dictionaries(() => {
     names = ["qqqq", "xxxx", "zzzz"]
     for name in names { begin(name) }
     replies = simulate(only: [], () => tasks.map(names, name => {
@@ -253,35 +202,20 @@ test "callers that review at once keep their own documents and learned words" wi
 }
 
 test "a caller picks a suggestion by its number" with scenarios {
-  with_server(() => {
+  with_small_dictionaries(() => {
     begin("ann")
     expect review("ann", "Teh CITYS, alot") == "UNKNOWN 0 Teh: The\n"
-    for number in [0, 2] {
-      expect send("ann", "PICK {number}\n")
-        == "ERROR no-such-suggestion suggestions are counted from 1\n"
-    }
+    for number in [0, 2] { expect send("ann", "PICK {number}\n") == no_such_suggestion }
 
-    expect send("ann", "PICK one\n").starts_with("ERROR answer-expected")
+    expect send("ann", "PICK one\n") == answer_expected
     expect send("ann", "PICK 1\n") == "UNKNOWN 4 CITYS: CITY, CITIES, CATS\n"
     expect send("ann", "PICK 2\n") == "UNKNOWN 11 alot: lot, a lot, at\n"
     expect send("ann", "PICK 2\n") == done("The CITIES, a lot")
   })
 }
 
-const sample_aff: [u8] = embed "../dictionaries/en.aff"
-const sample_dic: [u8] = embed "../dictionaries/en.dic"
-
-fn with_sample_dictionary(scenario: fn()) {
-  scenarios.run(
-    main,
-    settings: ["--listen", "127.0.0.1:8090", "--dictionaries", "dictionaries"],
-    files: [("dictionaries/en.aff", sample_aff), ("dictionaries/en.dic", sample_dic)],
-    scenario,
-  )
-}
-
 test "the session in README.md, with the sample dictionary" with scenarios {
-  with_sample_dictionary(() => {
+  with_dictionary(sample, () => {
     begin("ann")
     expect send("ann", "REVIEW 55\nTeh fox visited Zorb's CITYS. See `wrk` at zorb.example\n")
       == "UNKNOWN 0 Teh: The\n"
@@ -293,22 +227,8 @@ test "the session in README.md, with the sample dictionary" with scenarios {
   })
 }
 
-// Skips each word. Those must be the only questions, and the document must come back as it was.
-fn expect_questions(document: Str, questions: [(Int, Str)]) {
-  with_sample_dictionary(() => {
-    begin("ann")
-    var reply = review("ann", document)
-    for (offset, word) in questions {
-      expect reply.trim().cut(':').0 == "UNKNOWN {offset} {word}"
-      reply = send("ann", "SKIP\n")
-    }
-
-    expect reply == done(document)
-  })
-}
-
 test "a typo under a heading that's underlined with tildes is corrected" with scenarios {
-  with_sample_dictionary(() => {
+  with_dictionary(sample, () => {
     begin("ann")
     expect review("ann", "Words\n~~~~~\n\nteh dog\n") == "UNKNOWN 13 teh: the\n"
     expect send("ann", "PICK 1\n") == done("Words\n~~~~~\n\nthe dog\n")
@@ -384,30 +304,16 @@ test "a real list item still starts a paragraph" with scenarios {
   }
 }
 
-// Skips the only question, in a session whose dictionary has these files.
-fn expect_one_question(aff: Str, dic: Str, document: Str, question: Str) {
-  scenarios.run(
-    main,
-    settings: ["--listen", "127.0.0.1:8090", "--dictionaries", "words"],
-    files: [("words/en.aff", aff.bytes), ("words/en.dic", dic.bytes)],
-    scene: () => {
-      begin("ann")
-      expect review("ann", document).trim().cut(':').0 == question
-      expect send("ann", "SKIP\n") == done(document)
-    },
-  )
-}
-
 test "a condition may list two vowel signs in either order" with scenarios {
   signs = each("\u{9c7}\u{9be}", "\u{9be}\u{9c7}")
-  (opening, question) = each(("[^", "UNKNOWN 0 মার"), ("[", "UNKNOWN 10 আলোর"))
+  (opening, offset, word) = each(("[^", 0, "মার"), ("[", 10, "আলোর"))
   aff = "SFX A Y 1\nSFX A 0 র {opening}{signs}]"
-  expect_one_question(aff, "2\nমা/A\nআলো/A", "মার আলোর", question)
+  expect_questions("মার আলোর", [(offset, word)], Files { aff, dic: "2\nমা/A\nআলো/A" })
 }
 
 test "a letter and its accent are one choice in a condition" with scenarios {
   aff = "SFX A Y 1\nSFX A 0 s [e\u{301}]"
-  expect_one_question(aff, "2\ncafé/A\ncake/A", "cafés cakes", "UNKNOWN 7 cakes")
+  expect_questions("cafés cakes", [(7, "cakes")], Files { aff, dic: "2\ncafé/A\ncake/A" })
 }
 
 test "a word after a slash is checked, with marks between the slash and another" with scenarios {
@@ -424,7 +330,7 @@ test "a name may have several underscores in a row" with scenarios {
 }
 
 test "a document may arrive in parts, and a caller that leaves midway harms nobody" with scenarios {
-  with_server(() => {
+  with_small_dictionaries(() => {
     begin("ann")
     begin("bob")
     expect send("ann", "REVIEW 8\nthe z") == "" and send("bob", "REVIEW 8\nthe q") == ""
@@ -435,7 +341,7 @@ test "a document may arrive in parts, and a caller that leaves midway harms nobo
 }
 
 test "a review that is cut off by QUIT or a shutdown returns no document" with scenarios {
-  with_server(() => {
+  with_small_dictionaries(() => {
     for caller in ["ann", "bob"] {
       begin(caller)
       expect review(caller, "zzzz") == "UNKNOWN 0 zzzz\n"
@@ -447,17 +353,13 @@ test "a review that is cut off by QUIT or a shutdown returns no document" with s
   })
 }
 
-const not_reviewing = "ERROR not-reviewing send a document with REVIEW first\n"
-const answer_expected = "ERROR answer-expected answer for the word, or FINISH\n"
-const nothing_to_undo = "ERROR nothing-to-undo this review has no answer that can be taken back\n"
-
 test "UNDO brings back each question as it was, as far as the first" with scenarios {
-  with_server(() => {
+  with_small_dictionaries(() => {
     begin("ann")
     var questions: List<Text> = [review("ann", "The Teh CITYS, alot zzzz qqqq")]
     for answer in ["PICK 1", "SKIP", "REPLACE sheep", "EXACT "] {
       questions.push(send("ann", "{answer}\n"))
-      expect send("ann", "PICK 9\n").starts_with("ERROR no-such-suggestion")
+      expect send("ann", "PICK 9\n") == no_such_suggestion
     }
 
     for question in reverse questions[..4] { expect send("ann", "undo\r\n") == question }
@@ -468,7 +370,7 @@ test "UNDO brings back each question as it was, as far as the first" with scenar
 }
 
 test "LEARN and DONE make the answers so far final" with scenarios {
-  with_server(() => {
+  with_small_dictionaries(() => {
     begin("ann")
     expect review("ann", "qqqq zzzz xxxx jjjj") == "UNKNOWN 0 qqqq\n"
     expect send("ann", "EXACT 1\nLEARN\n") == "UNKNOWN 5 zzzz\nUNKNOWN 10 xxxx\n"
@@ -482,18 +384,18 @@ test "LEARN and DONE make the answers so far final" with scenarios {
 }
 
 test "a LEARN that is refused makes nothing final" with scenarios {
-  with_server(() => {
+  with_small_dictionaries(() => {
     begin("ann")
     long = "z".repeat((256 << 10) + 1)
     expect review("ann", "qqqq {long}") == "UNKNOWN 0 qqqq\n"
     expect send("ann", "SKIP\n") == "UNKNOWN 5 {long}\n"
-    expect send("ann", "LEARN\n").starts_with("ERROR learned-full")
+    expect send("ann", "LEARN\n") == learned_full
     expect send("ann", "UNDO\n") == "UNKNOWN 0 qqqq\n"
   })
 }
 
 fn expect_unknown_command(line: Str) {
-  with_server(() => {
+  with_small_dictionaries(() => {
     begin("ann")
     expect review("ann", "zzzz") == "UNKNOWN 0 zzzz\n"
     expect send("ann", "{line}\nSKIP\n") == answer_expected + done("zzzz")
@@ -521,17 +423,6 @@ test "ALL goes only before PICK, REPLACE, EXACT or SKIP, with one space" with sc
     " EXACT",
   )
   expect_unknown_command("ALL{rest}")
-}
-
-// Reviews a document with the sample dictionary. Each reply has to start as it's given here.
-fn expect_replies(document: Str, first: Str, turns: [(Str, Str)]) {
-  with_sample_dictionary(() => {
-    begin("ann")
-    expect review("ann", document).first_bytes(first.size) == first
-    for (line, reply) in turns {
-      expect send("ann", "{line}\n").first_bytes(reply.size) == reply
-    }
-  })
 }
 
 test "what ALL PICK settled stands after FINISH" with scenarios {
@@ -577,7 +468,7 @@ test "an occurrence whose correction wouldn't pass is questioned in its turn" wi
 test "ALL SKIP teaches nothing, and doesn't outlast its document" with scenarios {
   expect_replies("zorb zorbb Zorb", "UNKNOWN 0 zorb", [
     ("ALL LEARN", answer_expected),
-    ("ALL PICK 9", "ERROR no-such-suggestion"),
+    ("ALL PICK 9", no_such_suggestion),
     ("ALL SKIP", "UNKNOWN 5 zorbb\n"),
     ("SKIP", done("zorb zorbb Zorb")),
     ("REVIEW 15\nzorb zorbb Zorb", "UNKNOWN 0 zorb"),
@@ -602,10 +493,10 @@ test "UNDO takes back all that an answer settled" with scenarios {
 
 test "the limit counts the replacements that are further on" with scenarios {
   expect_replies("zq teh {"zq ".repeat(2095)}", "UNKNOWN 0 zq\n", [
-    ("ALL EXACT {"x".repeat(4002)}", "ERROR too-large"),
+    ("ALL EXACT {"x".repeat(4002)}", too_large),
     ("UNDO", nothing_to_undo),
     ("ALL EXACT {"x".repeat(4001)}", "UNKNOWN 3 teh:"),
-    ("EXACT {"x".repeat(416)}", "ERROR too-large"),
+    ("EXACT {"x".repeat(416)}", too_large),
     ("EXACT {"x".repeat(415)}", "DONE 8388608\n"),
   ])
 }
@@ -613,7 +504,7 @@ test "the limit counts the replacements that are further on" with scenarios {
 test "UNDO gives back the room that an ALL took" with scenarios {
   expect_replies("zq teh {"zq ".repeat(2095)}", "UNKNOWN 0 zq\n", [
     ("ALL EXACT {"x".repeat(4001)}", "UNKNOWN 3 teh:"),
-    ("ALL EXACT {"x".repeat(416)}", "ERROR too-large"),
+    ("ALL EXACT {"x".repeat(416)}", too_large),
     ("UNDO\nSKIP", "UNKNOWN 0 zq\nUNKNOWN 3 teh:"),
     ("ALL EXACT {"x".repeat(416)}", "UNKNOWN 7 zq\n"),
   ])
@@ -624,7 +515,7 @@ test "an ALL fits a full document if it shrinks one place as much as it grows an
   expect_replies("zq teh \u{e9}\u{e9} e\u{301}e\u{301} {"zq ".repeat(2095)}", "UNKNOWN 0 zq\n", [
     ("ALL EXACT {"x".repeat(4001)}", "UNKNOWN 3 teh:"),
     ("EXACT {"x".repeat(403)}", "UNKNOWN 7 "),
-    ("EXACT 12345", "ERROR too-large"),
+    ("EXACT 12345", too_large),
     ("ALL EXACT 12345", "DONE 8388608\n"),
   ])
 }
@@ -640,7 +531,7 @@ test "the latest pick is offered first" with scenarios {
 }
 
 test "a correction outlasts its document, for its own word and session" with scenarios {
-  with_sample_dictionary(() => {
+  with_dictionary(sample, () => {
     begin("ann")
     expect review("ann", "wrod") == first_wrod
     expect send("ann", "REPLACE letter\n") == done("letter")
@@ -674,7 +565,7 @@ test "other answers leave what's remembered as it was" with scenarios {
     ("REPLACE cat", "UNKNOWN 3 zq: cat\n"),
     ("EXACT dog", "UNKNOWN 6 zq: cat\n"),
     ("REPLACE dog, fox", "UNKNOWN 9 zq: cat\n"),
-    ("PICK 2", "ERROR no-such-suggestion"),
+    ("PICK 2", no_such_suggestion),
     ("SKIP", "UNKNOWN 12 zq: cat\n"),
     ("FINISH", done("cat dog dog, fox zq zq")),
     ("REVIEW 2\nzq", "UNKNOWN 0 zq: cat\n"),
@@ -696,7 +587,7 @@ test "a session remembers corrections for 10,000 words" with scenarios {
     "zqzq" + [n / 676, n / 26 % 26, n % 26].map(i => "{Char(u8('a' + i))}").join("")
   })
 
-  with_sample_dictionary(() => {
+  with_dictionary(sample, () => {
     begin("ann")
     expect review("ann", slips.join(" ")) == "UNKNOWN 0 zqzqaaa\n"
     for n in 100..=10_000 by 100 {
@@ -715,8 +606,8 @@ test "an answer that's refused as too large isn't remembered" with scenarios {
   expect_replies("zq qz qz {"zq ".repeat(2095)}", "UNKNOWN 0 zq\n", [
     ("ALL EXACT {"x".repeat(4001)}", "UNKNOWN 3 qz\n"),
     ("EXACT {"x".repeat(412)}", "UNKNOWN 6 qz\n"),
-    ("REPLACE cat", "ERROR too-large"),
-    ("ALL REPLACE cat", "ERROR too-large"),
+    ("REPLACE cat", too_large),
+    ("ALL REPLACE cat", too_large),
     ("UNDO", "UNKNOWN 3 qz\n"),
   ])
 }
@@ -734,7 +625,7 @@ test "UNDO brings back what was remembered before the answer" with scenarios {
 }
 
 test "a remembered correction is offered only while it passes the checker" with scenarios {
-  with_server(() => {
+  with_small_dictionaries(() => {
     begin("ann")
     expect review("ann", "zq zq zq chat") == "UNKNOWN 0 zq\n"
     expect send("ann", "REPLACE cat\nREPLACE chat\n") == "UNKNOWN 3 zq: cat\nUNKNOWN 6 zq\n"
@@ -747,7 +638,7 @@ test "a remembered correction is offered only while it passes the checker" with 
 }
 
 test "callers that correct one word at once each get their own correction" with scenarios {
-  with_server(() => {
+  with_small_dictionaries(() => {
     names = ["cat", "city", "sheep"]
     for name in names { begin(name) }
     replies = simulate(only: [], () => tasks.map(names, name => {
@@ -792,7 +683,7 @@ test "a name that's typed for a capitalized word isn't offered in lower case" wi
 }
 
 test "a wrong size ends the session even in the middle of a review" with scenarios {
-  with_sample_dictionary(() => {
+  with_dictionary(sample, () => {
     begin("ann")
     expect review("ann", "zq") == "UNKNOWN 0 zq\n"
     expect last_words("ann", "REVIEW x\n") == "BYE bad-size\n"
@@ -805,33 +696,17 @@ test "a footnote, a note's number and an underline in a quote may hide prose" wi
 }
 
 test "a letter and a mark that Unicode doesn't compose are two choices" with scenarios {
-  expect_one_question(
-    "SFX A Y 1\nSFX A 0 र [\u{921}\u{93c}]",
-    "2\nक/A\nड/A",
-    "कर डर",
-    "UNKNOWN 0 कर",
-  )
+  aff = "SFX A Y 1\nSFX A 0 र [\u{921}\u{93c}]"
+  expect_questions("कर डर", [(0, "कर")], Files { aff, dic: "2\nक/A\nड/A" })
 }
 
 test "that letter is one choice if it's written as one character" with scenarios {
-  scenarios.run(
-    main,
-    settings: ["--listen", "127.0.0.1:8090", "--dictionaries", "words"],
-    files: [
-      ("words/en.aff", "SFX A Y 1\nSFX A 0 र [\u{95c}]".bytes),
-      ("words/en.dic", "2\nक/A\nड/A".bytes),
-    ],
-    scene: () => {
-      begin("ann")
-      expect review("ann", "कर डर").trim().cut(':').0 == "UNKNOWN 0 कर"
-      expect send("ann", "SKIP\n").trim().cut(':').0 == "UNKNOWN 7 डर"
-      expect send("ann", "SKIP\n") == done("कर डर")
-    },
-  )
+  aff = "SFX A Y 1\nSFX A 0 र [\u{95c}]"
+  expect_questions("कर डर", [(0, "कर"), (7, "डर")], Files { aff, dic: "2\nक/A\nड/A" })
 }
 
 test "a caller may be silent for a minute in the middle of a document" with scenarios {
-  with_sample_dictionary(() => {
+  with_dictionary(sample, () => {
     begin("ann")
     expect send("ann", "REVIEW 8\nthe z") == ""
     wait(57s)

@@ -1,8 +1,8 @@
 // Compares generated sessions with a plain model. The documents are put together from pieces whose
 // meaning is known, so the model needs no scanner and calls nothing of the server's.
 import random
-import server/scenarios { write_bytes }
-import ./main
+import server/scenarios
+import ./conversations/helpers { Files, exchange, nothing_to_undo, with_dictionary }
 
 type Meaning = fine | doubtful(key: Text, suggestion: Text?, typed: Text)
 
@@ -61,8 +61,6 @@ type Action = pick | replace | exact | skip | undo | learn | finish
 
 // A review's nth step gives the document's nth piece, and the caller's nth answer.
 type Step { piece: Piece, gap: Gap, action: Action, is_for_all: Bool }
-
-const nothing_to_undo = "ERROR nothing-to-undo this review has no answer that can be taken back\n"
 
 // Everything that the caller sends, and everything but the suggestions that it should be told.
 type Script { sent: List<u8> = [], expected: List<u8> = [], learned: List<Text> = [] }
@@ -163,17 +161,14 @@ fn expect_agreement(first: [Step], second: [Step]) {
   var script = Script { sent: "USE en\n", expected: "READY spelling 1\nOK\n" }
   script.add_review(first)
   script.add_review(second)
-  scenarios.run(
-    main.main,
-    settings: ["--listen", "127.0.0.1:8090", "--dictionaries", "words"],
-    files: [
-      ("words/en.aff", "PFX U Y 1\nPFX U 0 un\nSFX S Y 1\nSFX S 0 s".bytes),
-      ("words/en.dic", "4\nlock/US\nsheep\nin\nParis".bytes),
-    ],
-    scene: () => {
-      expect without_suggestions(write_bytes("ann", script.sent, 1s).bytes()) == script.expected
-    },
-  )
+  en = Files {
+    aff: "PFX U Y 1\nPFX U 0 un\nSFX S Y 1\nSFX S 0 s",
+    dic: "4\nlock/US\nsheep\nin\nParis",
+  }
+
+  with_dictionary(en, () => {
+    expect without_suggestions(exchange("ann", script.sent)) == script.expected
+  })
 }
 
 test "a session agrees with the model" (first: List<Step>, second: List<Step>) with scenarios {

@@ -1,8 +1,8 @@
 // Compares the suggestions of generated sessions with a plain model of what's remembered. It calls
 // nothing of the server's, and takes an answer back by going back to a copy of everything.
 import random
-import server/scenarios { write_bytes }
-import ./main
+import server/scenarios
+import ./conversations/helpers { Files, send, with_dictionary }
 
 // `usual` is what a new session suggests for it in lower case.
 table Slip | usual: Str {
@@ -118,15 +118,7 @@ fn Script.add_review(edit self, edit state: State, edit rng: random.Rng) {
 test "a session's suggestions agree with the model" (seed: u64) with scenarios {
   var rng = random.new(seed), script = Script {}, state = State {}
   for _ in 0..3 { script.add_review(edit state, edit rng) }
-  scenarios.run(
-    main.main,
-    settings: ["--listen", "127.0.0.1:8090", "--dictionaries", "words"],
-    files: [
-      ("words/en.aff", "".bytes),
-      ("words/en.dic", "6\na\ndog\nlock\nlocks\nlot\nParis".bytes),
-    ],
-    scene: () => {
-      expect write_bytes("ann", script.sent, 1s).bytes().utf8_lossy() == script.expected
-    },
-  )
+  with_dictionary(Files { dic: "6\na\ndog\nlock\nlocks\nlot\nParis" }, () => {
+    expect send("ann", script.sent) == script.expected
+  })
 }

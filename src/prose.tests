@@ -1,8 +1,8 @@
 // Puts documents together from pieces whose meaning is known, and checks that their prose has just
 // the words that it should. The only words of prose are "teh" and "Éte’s".
 import unicode
-import server/scenarios { write_bytes }
-import ./main
+import server/scenarios
+import ./conversations/helpers { Files, done, send, with_dictionary }
 import ./words
 
 // What a reader sees at one end of a piece. A mark sets it off from whatever it touches.
@@ -233,16 +233,10 @@ test "a review asks about just those words, and changes only them" (lines: FewLi
   answers = "REPLACE fixed\n".repeat(document.expected.size)
   questions = document.expected.map(((at, word)) => "UNKNOWN {at} {word}\n").join("")
   corrected = document.text.replace("teh", "fixed").replace("Éte’s", "Fixed")
-  scenarios.run(
-    main.main,
-    settings: ["--listen", "127.0.0.1:8090", "--dictionaries", "words"],
-    files: [("words/en.aff", "".bytes), ("words/en.dic", "0".bytes)],
-    scene: () => {
-      sent = "USE en\nREVIEW {document.text.size}\n{document.text}\n{answers}"
-      expect write_bytes("ann", sent, 1s).bytes().utf8_lossy()
-        == "READY spelling 1\nOK\n{questions}DONE {corrected.size}\n{corrected}\n"
-    },
-  )
+  with_dictionary(Files { dic: "0" }, () => {
+    sent = "USE en\nREVIEW {document.text.size}\n{document.text}\n{answers}"
+    expect send("ann", sent) == "READY spelling 1\nOK\n{questions}{done(corrected)}"
+  })
 }
 
 // Where a link leads, in each way that Markdown has to write it.
