@@ -60,16 +60,23 @@ fn expect_no_start(files: [(Str, [u8])], complaint: Str) {
   })
 }
 
-test "the server doesn't start with a dictionary that it can't use" with scenarios {
-  match each(0..4) {
-    0 => expect_no_start([("words/en.aff", "".bytes)], "has no .dic file")
-    1 => expect_no_start([("words/en.dic", "0".bytes)], "words/en.aff")
-    2 => expect_no_start([("words/en US.dic", "0".bytes)], "needs a name that is one word")
-    else => expect_no_start(
-      [("words/en.aff", "\nSFX S".bytes), ("words/en.dic", "0".bytes)],
-      "line 2 of en.aff: \"expected a flag",
-    )
-  }
+test "the server doesn't start without a dictionary" with scenarios {
+  expect_no_start([("words/en.aff", "".bytes)], "has no .dic file")
+}
+
+test "the server doesn't start if a dictionary has no .aff file" with scenarios {
+  expect_no_start([("words/en.dic", "0".bytes)], "words/en.aff")
+}
+
+test "the server doesn't start if a dictionary's name has a space" with scenarios {
+  expect_no_start([("words/en US.dic", "0".bytes)], "needs a name that is one word")
+}
+
+test "the server doesn't start if a dictionary has a mistake, and names its line" with scenarios {
+  expect_no_start(
+    [("words/en.aff", "\nSFX S".bytes), ("words/en.dic", "0".bytes)],
+    "line 2 of en.aff: \"expected a flag",
+  )
 }
 
 test "a review stops at each unknown word, and returns the corrected document" with scenarios {
@@ -240,11 +247,12 @@ test "two underlines don't hide the section between them" with scenarios {
   expect_questions(document, [(13, "teh"), (35, "wrod")])
 }
 
-test "tildes that underline nothing still mark code" with scenarios {
-  match each(0..2) {
-    0 => expect_questions("See this:\n~~~~\nzq\n~~~~\nteh", [(23, "teh")])
-    else => expect_questions("or\n~~~\nzq\n~~~\n~~~~\nzq\n~~~~\nteh", [(27, "teh")])
-  }
+test "tildes that are shorter than the line above still mark code" with scenarios {
+  expect_questions("See this:\n~~~~\nzq\n~~~~\nteh", [(23, "teh")])
+}
+
+test "three tildes underline nothing, and nor do four below a closing fence" with scenarios {
+  expect_questions("or\n~~~\nzq\n~~~\n~~~~\nzq\n~~~~\nteh", [(27, "teh")])
 }
 
 test "a fence that is never closed hides nothing" with scenarios {
@@ -267,15 +275,15 @@ test "backticks don't pair across the rows of a table without outer bars" with s
   expect_questions("use | what\n:-- | --:\n` | teh cat\n`wrk` | the other", [(25, "teh")])
 }
 
-test "code that wraps onto a bar is neither questioned nor changed" with scenarios {
-  document = "The wrk: use `cat wrk\n| grp` to see teh `dgo`"
-  match each(0..2) {
-    0 => expect_questions(document, [(4, "wrk"), (36, "teh")])
-    else => expect_replies(document, "UNKNOWN 4 wrk:", [
-      ("ALL REPLACE work", "UNKNOWN 36 teh:"),
-      ("SKIP", done("The work: use `cat wrk\n| grp` to see teh `dgo`")),
-    ])
-  }
+test "code that wraps onto a bar isn't questioned" with scenarios {
+  expect_questions("The wrk: use `cat wrk\n| grp` to see teh `dgo`", [(4, "wrk"), (36, "teh")])
+}
+
+test "ALL doesn't change code that wraps onto a bar" with scenarios {
+  expect_replies("The wrk: use `cat wrk\n| grp` to see teh `dgo`", "UNKNOWN 4 wrk:", [
+    ("ALL REPLACE work", "UNKNOWN 36 teh:"),
+    ("SKIP", done("The work: use `cat wrk\n| grp` to see teh `dgo`")),
+  ])
 }
 
 test "code may wrap onto a bar after a table has ended" with scenarios {
@@ -290,18 +298,13 @@ test "code may wrap onto a number other than 1" with scenarios {
   expect_questions("{first}Use `wrk(a,\n{second} grp` to see teh `dgo`", [(offset, "teh")])
 }
 
-test "a real list item still starts a paragraph" with scenarios {
-  match each(0..2) {
-    0 => expect_questions("Use `wrk(a,\n1) grp` to see teh `dgo`", [
-      (5, "wrk"),
-      (15, "grp"),
-      (32, "dgo"),
-    ])
-    else => expect_questions("9. a ` teh\n10. `wrk` the\n\n    a ` wrod\n11. `zq` the", [
-      (7, "teh"),
-      (34, "wrod"),
-    ])
-  }
+test "a list that starts at 1 breaks into a paragraph" with scenarios {
+  expect_questions("Use `wrk(a,\n1) grp` to see teh `dgo`", [(5, "wrk"), (15, "grp"), (32, "dgo")])
+}
+
+test "a list's next item starts a paragraph, whatever its number" with scenarios {
+  document = "9. a ` teh\n10. `wrk` the\n\n    a ` wrod\n11. `zq` the"
+  expect_questions(document, [(7, "teh"), (34, "wrod")])
 }
 
 test "a condition may list two vowel signs in either order" with scenarios {
