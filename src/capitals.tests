@@ -1,5 +1,6 @@
 // Tries the rules for capitals on every letter of Unicode that has more than one case.
 import unicode
+import /test/characters
 import ./affix { Stem }
 import ./checker { Checker }
 import ./dictionary { Entry }
@@ -11,12 +12,9 @@ import ./writing
 data Cases { lower: Text, capitalized: Text, shouted: Text }
 
 fn cased_letters() -> List<Char> {
-  List
-    .filled_by(0x20000, code => code)
-    .filter_map(code => Char.of(u32(code)))
-    .filter(
-      c => unicode.is_letter(c) and (unicode.upper("{c}") != "{c}" or unicode.lower_char(c) != c)
-    )
+  characters.all().filter(
+    c => unicode.is_letter(c) and (unicode.upper("{c}") != "{c}" or unicode.lower_char(c) != c)
+  )
 }
 
 // The word has the letter at its start, and again in its middle.

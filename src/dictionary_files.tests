@@ -1,6 +1,7 @@
 // Writes generated dictionaries out as Hunspell files, and compares what's read back with a plain
 // model. The model goes the other way from the server: it takes affixes off the word in question.
 import unicode
+import /test/characters
 import ./hunspell
 
 // With two letters, rules and stems often meet. One of them takes two bytes.
@@ -190,11 +191,7 @@ test "so does a stem that allows a prefix and a suffix" (
 
 // Every character that Unicode can also write as several.
 fn compound_letters() -> List<Text> {
-  List
-    .filled_by(0x20000, code => code)
-    .filter_map(code => Char.of(u32(code)))
-    .map(c => "{c}")
-    .filter(letter => unicode.nfd(letter).char_count() > 1)
+  characters.all().map(c => "{c}").filter(letter => unicode.nfd(letter).char_count() > 1)
 }
 
 // Returns the letters that break a rule, so that a failure shows them all. The rule gets each

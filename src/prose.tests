@@ -2,6 +2,7 @@
 // the words that it should. The only words of prose are "teh" and "Éte’s".
 import unicode
 import server/scenarios
+import /test/characters
 import ./conversations/helpers { Files, done, send, with_dictionary }
 import ./words
 
@@ -279,10 +280,7 @@ test "a label and a colon change nothing in the sentence that follows them" {
 }
 
 fn all_in(category: unicode.Category) -> List<Char> {
-  List
-    .filled_by(0x20000, code => code)
-    .filter_map(code => Char.of(u32(code)))
-    .filter(c => unicode.category(c) == category)
+  characters.all().filter(c => unicode.category(c) == category)
 }
 
 test "a URL has the brackets that it opens, in any script, and no others" {
@@ -365,9 +363,9 @@ fn role_of(line: Str, above: [u8], layout: Layout) -> Text {
 test "four or more tildes underline a title that has no more characters than they do" {
   layout = Layout { ending: each(Ending.all), has_byte_order_mark: each(false, true) }
   not_utf8: List<u8> = [0xb0]
-  characters: List<List<u8>> = ["1", " ", "\t", "°", "\u{301}", "€", "🙂", not_utf8]
+  samples: List<List<u8>> = ["1", " ", "\t", "°", "\u{301}", "€", "🙂", not_utf8]
   (after_title, after_tildes) = (each("", " \t "), each("", "\t  "))
-  for character in characters {
+  for character in samples {
     for length in 1..8 {
       // If the paragraph went on past the underline, this backtick would pair with the next.
       title = concat([character.repeat(length - 1), "`", after_title])

@@ -8,6 +8,7 @@ import settings
 import tasks
 import unicode
 import server/listener { Connection }
+import ./characters
 
 const max_document_size = 4 << 20
 
@@ -88,11 +89,7 @@ fn is_accent(c: Char) -> Bool { unicode.category(c) is :nonspacing_mark | :spaci
 
 // Returns the letter or accent of Unicode that has the most of `measure` for each of its bytes.
 fn most_swollen(measure: fn(Str) -> Int) -> Text {
-  parts = List
-    .filled_by(0x20000, code => code)
-    .filter_map(code => Char.of(u32(code)))
-    .filter(c => unicode.is_letter(c) or is_accent(c))
-    .map(c => "{c}")
+  parts = characters.all().filter(c => unicode.is_letter(c) or is_accent(c)).map(c => "{c}")
   parts.max_by(part => F64(measure(part)) / F64(part.size)) else panic("there are letters")
 }
 
