@@ -9,8 +9,7 @@ import tasks
 import unicode
 import server/listener { Connection }
 import ./characters
-
-const max_document_size = 4 << 20
+import ./shapes { max_document_size, room }
 
 // Makes 60,000 stems and about 360,000 words. Only "cat" has a c in it.
 fn write_dictionary() {
@@ -42,10 +41,19 @@ fn expect_document(edit caller: Connection, document: [u8]) {
   if caller.read_exact(document.size + 1) != concat([document, "\n"]) { panic("wrong document") }
 }
 
+// A reply should take about a second at most. The rest is room for a slow or busy machine.
+fn expect_quick_reply(edit caller: Connection, command: Str, start: Str) {
+  started = Clock.monotonic()
+  caller.send("{command}\n")
+  expect_line(edit caller, start)
+  if Clock.monotonic() - started > 5s { panic("the reply to {command.first_bytes(20)} was slow") }
+}
+
 fn send_document(edit caller: Connection, document: [u8]) {
   caller.send(concat(["REVIEW {document.size}\n", document, "\n"]))
 }
 
+// Prints how long the session took, unless it has no name.
 fn with_session(port: net.Port, name: Str, work: fn(edit Connection) fails listener.EndReason) {
   started = Clock.monotonic()
   socket = net.connect("127.0.0.1", port)
@@ -59,17 +67,15 @@ fn with_session(port: net.Port, name: Str, work: fn(edit Connection) fails liste
 
 // The largest document that is `filler` over and over, and then one typo.
 fn largest_document(edit caller: Connection, filler: Str) {
-  room = max_document_size - 6
   body = filler.repeat(room / filler.size) + " ".repeat(room % filler.size)
-  started = Clock.monotonic()
-  send_document(edit caller, "{body}\n\nCtas")
-  expect_line(edit caller, "UNKNOWN {max_document_size - 4} Ctas: Cats")
-
-  // It should take under a second. The rest is room for a slow or busy machine.
-  if Clock.monotonic() - started > 5s { panic("the first reply was slow") }
+  command = "REVIEW {max_document_size}\n{body}\n\nCtas"
+  expect_quick_reply(edit caller, command, "UNKNOWN {max_document_size - 4} Ctas: Cats")
   caller.send("PICK 1\n")
   expect_document(edit caller, "{body}\n\nCats")
 }
+
+// Normalizing it has to sort two million accents.
+fn word_of_accents() -> Text { "c" + "\u{301}\u{323}".repeat((1 << 20) - 1) }
 
 fn largest_word(edit caller: Connection, word: Str) {
   send_document(edit caller, word)
@@ -86,6 +92,11 @@ fn largest_word_after_learning(edit caller: Connection, word: Str) {
 }
 
 fn is_accent(c: Char) -> Bool { unicode.category(c) is :nonspacing_mark | :spacing_mark }
+
+// How many accents an accent is made of, or 0 for a letter.
+fn accents_in(text: Str) -> Int {
+  if text.chars.all(c => is_accent(c)) { unicode.nfd(text).char_count() } else { 0 }
+}
 
 // Returns the letter or accent of Unicode that has the most of `measure` for each of its bytes.
 fn most_swollen(measure: fn(Str) -> Int) -> Text {
@@ -164,19 +175,10 @@ fn most_remembered(edit caller: Connection) {
 
 // A session that remembers a correction also looks each unknown word up among those.
 fn largest_word_after_correcting(edit caller: Connection) {
-  send_document(edit caller, "cc c{"\u{301}\u{323}".repeat((1 << 20) - 1)}")
+  send_document(edit caller, "cc {word_of_accents()}")
   expect_line(edit caller, "UNKNOWN 0 cc")
   expect_quick_reply(edit caller, "REPLACE cat", "UNKNOWN 3 c")
   expect_quick_reply(edit caller, "ALL REPLACE cat", "DONE 7")
-}
-
-fn expect_quick_reply(edit caller: Connection, command: Str, start: Str) {
-  started = Clock.monotonic()
-  caller.send("{command}\n")
-  expect_line(edit caller, start)
-
-  // It should take about a second at most. The rest is room for a slow or busy machine.
-  if Clock.monotonic() - started > 5s { panic("the reply to {command.first_bytes(20)} was slow") }
 }
 
 // `body` is one unknown word over and over, and `picked` is what its first suggestion makes of
@@ -227,6 +229,54 @@ fn short_review(edit caller: Connection, number: Int) {
   expect_document(edit caller, "{number} cats ".repeat(10))
 }
 
+fn try_largest_documents(port: net.Port) {
+  for shape in shapes.all() {
+    with_session(
+      port,
+      "4 MiB of {shape.name}",
+      caller => largest_document(edit caller, shape.filler),
+    )
+  }
+}
+
+// Each of these is one word of 4 MiB, which mustn't run its session out of time or memory.
+fn try_largest_words(port: net.Port) {
+  with_session(port, "a word of letters", caller => {
+    largest_word(edit caller, "c".repeat(max_document_size))
+  })
+
+  with_session(port, "a word of accents", caller => largest_word(edit caller, word_of_accents()))
+  with_session(
+    port,
+    "a word too long to remember",
+    caller => largest_word_after_correcting(edit caller),
+  )
+  for (how, part) in [
+    ("is composed", most_swollen(text => unicode.nfc(text).size)),
+    ("is taken apart", most_swollen(text => unicode.nfd(text).char_count())),
+    ("is put in capitals", most_swollen(text => unicode.upper(text).size)),
+    ("has its accents taken apart", most_swollen(text => accents_in(text))),
+  ] {
+    word = "C" + part.repeat((max_document_size - 1) / part.size)
+    with_session(port, "a word that grows as it {how}", caller => {
+      largest_word_after_learning(edit caller, word)
+    })
+  }
+}
+
+fn try_limits(port: net.Port) {
+  with_session(port, "the largest correction", caller => largest_correction(edit caller))
+  with_session(port, "the most learned", caller => most_learned(edit caller))
+  with_session(port, "the most remembered", caller => most_remembered(edit caller))
+  with_session(port, "the most occurrences", caller => most_occurrences(edit caller))
+  with_session(port, "the most spellings", caller => most_spellings(edit caller))
+  with_session(port, "a long way back", caller => long_way_back(edit caller))
+}
+
+fn try_many_callers(port: net.Port) {
+  _ = tasks.map_index(50, n => with_session(port, "", caller => short_review(edit caller, n)))
+}
+
 fn main() {
   program = Env.get("PROGRAM") else panic("PROGRAM isn't set")
   port = settings.port("PORT") else panic("PORT isn't set")
@@ -236,88 +286,9 @@ fn main() {
     else panic("the server didn't start")
   if Exec.stream(server, :output)?.next() is none { panic("the server didn't start") }
 
-  // After the first, these are shapes that would take a careless scanner quadratic time.
-  unclosed_runs = List.filled_by(2800, n => "cat{"`".repeat(n + 1)}").join(" ")
-  long_run = "cat {"`".repeat(max_document_size - 10)}"
-  wide_fence = "{" ".repeat(2 << 20)}~~~\n{">~~~\n".repeat(400_000)}~~~\n"
-  ever_shorter = List.filled_by(2800, n => "{"~".repeat(2803 - n)}\n").join("")
-  ever_deeper = List.filled_by(1600, n => "{"\t".repeat(n)}~~~~\n").join("")
-  for filler in [
-    "Cats, cat. ",
-    "`1",
-    "\n",
-    "cat-",
-    "1.",
-    "/",
-    "~~~\n~~~\n",
-    "- `\n",
-    "](<",
-    "](",
-    "[]:",
-    "]:<",
-    "- ",
-    "-",
-    "*",
-    "\\",
-    "/1--",
-    "1{"*".repeat(1 << 20)}/1 ",
-    "1{"³“".repeat(1 << 18)}/1 ",
-    "cat{"_".repeat(1 << 20)}cat{"_".repeat(1 << 20)} /{"_".repeat(1 << 20)} ",
-    wide_fence,
-    long_run,
-    unclosed_runs,
-    "~~~1\n",
-    "```1\r",
-    "- ```\n",
-    "1\n~~~~\n",
-    "| `1\n2. ",
-    "`1\n-|\n",
-    "1\n{"-|".repeat(1 << 20)}1\n",
-    ever_shorter,
-    ever_deeper + "~~~\n".repeat(700_000),
-    "~~~1\n".repeat(400_000) + "\t~~~\n".repeat(400_000),
-    "~".repeat(max_document_size - 6),
-  ] {
-    with_session(
-      port,
-      "4 MiB of {filler.first_bytes(11).replace("\n", "⏎")}",
-      caller => largest_document(edit caller, filler),
-    )
-  }
-
-  for word in ["c".repeat(max_document_size), "c" + "\u{301}\u{323}".repeat((1 << 20) - 1)] {
-    with_session(port, "one word of 4 MiB", caller => largest_word(edit caller, word))
-  }
-
-  for part in [
-    most_swollen(text => unicode.nfc(text).size),
-    most_swollen(text => unicode.nfd(text).char_count()),
-    most_swollen(text => unicode.upper(text).size),
-    most_swollen(text => if text.chars.all(c => is_accent(c)) {
-      unicode.nfd(text).char_count()
-    } else {
-      0
-    }),
-  ] {
-    word = "C" + part.repeat((max_document_size - 1) / part.size)
-    with_session(
-      port,
-      "a word that grows",
-      caller => largest_word_after_learning(edit caller, word),
-    )
-  }
-
-  with_session(port, "the largest correction", caller => largest_correction(edit caller))
-  with_session(port, "the most learned", caller => most_learned(edit caller))
-  with_session(port, "the most remembered", caller => most_remembered(edit caller))
-  with_session(
-    port,
-    "a word too long to remember",
-    caller => largest_word_after_correcting(edit caller),
-  )
-  with_session(port, "the most occurrences", caller => most_occurrences(edit caller))
-  with_session(port, "the most spellings", caller => most_spellings(edit caller))
-  with_session(port, "a long way back", caller => long_way_back(edit caller))
-  _ = tasks.map_index(50, n => with_session(port, "", caller => short_review(edit caller, n)))
+  try_largest_documents(port)
+  try_largest_words(port)
+  try_limits(port)
+  try_many_callers(port)
   if exec.stop(server, :term, 10s) is not :exited(0) { panic("the server didn't stop cleanly") }
 }
