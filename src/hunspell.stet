@@ -1,4 +1,5 @@
 // Reads a dictionary in Hunspell's format: an .aff file of rules, and a .dic file of stems.
+import unicode
 import ./affix { Flag, Group, LetterTest, Rule, Side, Stem }
 import ./dictionary { Dictionary, Entry }
 import ./writing
@@ -101,21 +102,26 @@ fn parse_condition(text: Str) -> List<LetterTest> {
   tests
 }
 
+// Accents are the marks that scripts share, and the two nuktas that compose with a letter. Any
+// other mark counts as a vowel sign, which is harmless for those like a virama, that join no
+// letter.
+fn is_vowel_sign(c: Char) -> Bool {
+  match c {
+    '\u{93c}' | '\u{110ba}' => false
+    '\u{16d63}'..='\u{16d6a}' => true  // Unicode lists Kirat Rai's vowel signs as letters.
+    else => unicode.category(c) is :nonspacing_mark | :spacing_mark
+      and unicode.script(c) is not :inherited
+  }
+}
+
 // Composes a condition's letters as a stem's are. But between brackets each vowel sign is a choice
 // of its own, so it mustn't join its neighbor as it would in a word.
 fn compose_condition(text: Str) -> Text {
-  var composed = "", run = "", is_in_brackets = false
-  for c in text.chars {
+  var is_in_brackets = false
+  writing.compose_except(text, c => {
     if c is '[' | ']' { is_in_brackets = c == '[' }
-    if is_in_brackets and writing.is_vowel_sign(c) {
-      composed.add("{writing.compose(run)}{c}")
-      run.clear()
-    } else {
-      run.push_char(c)
-    }
-  }
-
-  composed + writing.compose(run)
+    is_in_brackets and is_vowel_sign(c)
+  })
 }
 
 fn parse_letters(field: Str) -> Text {

@@ -66,31 +66,23 @@ pub fn normalize(word: Str) -> Text {
 
 // Returns the form in which affix rules see letters. It's the normal form, except that this leaves
 // whole the few letters that the normal form takes apart, such as Hindi's U+095C.
-pub fn compose(text: Str) -> Text {
+pub fn compose(text: Str) -> Text { compose_except(text, _ => false) }
+
+// The same, except that a character that `stands_apart` is joined to neither of its neighbors. That
+// is asked once of each character, in order, unless the text is in normal form already.
+pub fn compose_except(text: Str, stands_apart: fn(Char) -> Bool) -> Text {
   if normalize(text) == text { return text }
   var composed = "", run = ""
   for c in text.chars {
-    if unicode.nfc("{c}").char_count() == 1 {
-      run.push_char(c)
-    } else {
+    if stands_apart(c) or unicode.nfc("{c}").char_count() != 1 {
       composed.add("{normalize(run)}{c}")
       run.clear()
+    } else {
+      run.push_char(c)
     }
   }
 
   composed + normalize(run)
-}
-
-// Accents are the marks that scripts share, and the two nuktas that compose with a letter. Any
-// other mark counts as a vowel sign, which is harmless for those like a virama, that join no
-// letter.
-pub fn is_vowel_sign(c: Char) -> Bool {
-  match c {
-    '\u{93c}' | '\u{110ba}' => false
-    '\u{16d63}'..='\u{16d6a}' => true  // Unicode lists Kirat Rai's vowel signs as letters.
-    else => unicode.category(c) is :nonspacing_mark | :spacing_mark
-      and unicode.script(c) is not :inherited
-  }
 }
 
 // Returns the form in which a word in capitals is compared. Some, like "ΐ", come apart in capitals.
