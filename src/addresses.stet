@@ -1,4 +1,8 @@
 // Finds the addresses in a document: URLs, mail addresses, handles, hosts, and paths of files.
+//
+// `prose` is a copy of the `document`, with spaces in place of its code and of the addresses found
+// so far. Addresses are sought in that. The document is read only to tell those spaces from real
+// ones.
 import unicode
 import ./words
 
@@ -10,9 +14,6 @@ const blanks = ascii_set(" \t")
 
 // With the bracket among these, no stretch of text is scanned for more than one label.
 const target_enders = ascii_set(" \t\r\n]")
-
-// The quotation marks that Unicode lists as opening brackets, other punctuation or symbols.
-const other_quotes = "\"'\u{ff02}＇‚„⹂「『｢\u{301d}﹁﹃❛❜\u{275d}\u{275e}❟❠❮🙶🙷🙸".char_list()
 
 // Prose runs up to an address, with no space, in "see--a.org", "so...a.org" and "see:http://a.org".
 // It resumes in "U.S.-based". But a path may have dashes and dots of its own.
@@ -74,28 +75,28 @@ fn angled_end(text: [u8], start: Size) -> Size? {
 
 // In "[label]: docs/setup", only a title may follow the target on its line. A lone word isn't taken
 // for one, since "[Ann]: hello" is as likely to be prose.
-fn defined_target_end(text: [u8], document: [u8], start: Size) -> Size? {
-  end = if text[start] == '<' {
-    try angled_end(text, start)
+fn defined_target_end(prose: [u8], document: [u8], start: Size) -> Size? {
+  end = if prose[start] == '<' {
+    try angled_end(prose, start)
   } else {
-    start + (text[start..].find_in(target_enders) else text.size - start)
+    start + (prose[start..].find_in(target_enders) else prose.size - start)
   }
 
-  if text[start] is not ('<' | '#') and not text[start..end].has('/') { return none }
+  if prose[start] is not ('<' | '#') and not prose[start..end].has('/') { return none }
   next = document.get(document.skip(end, blanks))
   if next is none | some('\r' | '\n' | '"' | '\'' | '(') { end } else { none }
 }
 
 // Returns where a Markdown link's target starts and ends, if the link's label closes at `at`.
-fn link_target(text: [u8], document: [u8], at: Size) -> (Size, Size)? {
-  if text[at..] is not [']', '(' | ':', ..] { return none }
+fn link_target(prose: [u8], document: [u8], at: Size) -> (Size, Size)? {
+  if prose[at..] is not [']', '(' | ':', ..] { return none }
   start = after_blanks(document, at + 2)
-  if start == text.size { return none }
-  if text[at + 1] == ':' {
-    return (start, try defined_target_end(text, document, start))
+  if start == prose.size { return none }
+  if prose[at + 1] == ':' {
+    return (start, try defined_target_end(prose, document, start))
   }
 
-  (start, if text[start] == '<' { try angled_end(text, start) } else { url_end(text, start) })
+  (start, if prose[start] == '<' { try angled_end(prose, start) } else { url_end(prose, start) })
 }
 
 // In "the end.Next", a space is missing, and both words still need checking.
@@ -119,13 +120,13 @@ fn is_address(piece: [u8]) -> Bool {
   for at, mark in piece {
     if not inner_marks.has(mark) or not words.starts_token(piece, at + 1) { continue }
     ahead = piece[..at]
-    follows_word = ahead.last() is some(b) and not inner_marks.has(b)
+    is_between_tokens = ahead.last() is some(b) and not inner_marks.has(b)
     is_telling = match mark {
       '.' | ':' if is_in_number(piece, at) => false
       '@' => true
       '\\' => not ahead.is_empty()
-      '.' => follows_word and not starts_sentence(piece[at + 1..])
-      ':' => ahead.ends_with(":") or (follows_word and not starts_sentence(piece[at + 1..]))
+      '.' => is_between_tokens and not starts_sentence(piece[at + 1..])
+      ':' => ahead.ends_with(":") or (is_between_tokens and not starts_sentence(piece[at + 1..]))
       else => false
     }
 
@@ -150,26 +151,40 @@ fn character_before(text: [u8], end: Size) -> Size {
 
 fn is_unit(c: Char) -> Bool { c == '°' or unicode.category(c) is :currency_symbol }
 
+// Unicode lists these quotation marks as opening brackets, other punctuation or symbols.
+fn is_other_quote(c: Char) -> Bool {
+  match c {
+    '"' | '\'' => true
+    '\u{ff02}' | '\u{ff07}' => true  // those two at full width
+    '\u{201a}' | '\u{201e}' | '\u{2e42}' => true  // low quotes, as in German
+    '\u{300c}' | '\u{300e}' | '\u{ff62}' => true  // corner brackets, as in Japanese
+    '\u{301d}' | '\u{fe41}' | '\u{fe43}' => true  // a double prime, and vertical corner brackets
+    '\u{275b}'..='\u{2760}' | '\u{276e}' | '\u{1f676}'..='\u{1f678}' => true  // ornaments
+    else => false
+  }
+}
+
 // Whether it may come between a word and a slash, as in "**yes**/no", "C++/Java" and "m³/year".
 fn is_trailing_mark(c: Char) -> Bool {
   match c {
     '}' => false  // "${HOME}/bin" is a path, and so is "<dir>/bin".
     '*' | '_' | '~' | '.' | '?' | '!' | '%' | '+' | '#' | '-' | '®' | '™' | '©' => true
     '⁰' | '¹' | '²' | '³' | '⁴'..='⁹' | '₀'..='₉' => true
-    else => other_quotes.has(c)
+    else => is_other_quote(c)
       or unicode.category(c) is :initial_punctuation | :final_punctuation | :close_punctuation
   }
 }
 
 // Whether a word, a unit as in "€/month", or something that was blanked out comes before the slash.
-fn follows_word(text: [u8], document: [u8], slash: Size) -> Bool {
+fn follows_word(prose: [u8], document: [u8], slash: Size) -> Bool {
   var end = slash
-  while end > 0 and not text[..end].ends_with("--") and not text[..end].ends_with("...") {
-    if text[end - 1] != document[end - 1] { return true }
-    end = character_before(text, end)
-    (c, _) = text.decode_char(end) else return true  // It may be a letter in another encoding.
+  while end > 0 and not prose[..end].ends_with("--") and not prose[..end].ends_with("...") {
+    was_blanked_out = prose[end - 1] != document[end - 1]
+    if was_blanked_out { return true }
+    end = character_before(prose, end)
+    (c, _) = prose.decode_char(end) else return true  // It may be a letter in another encoding.
     if not is_trailing_mark(c) {
-      return is_unit(c) or words.character_at(text, end).0 is not :other
+      return is_unit(c) or words.character_at(prose, end).0 is not :other
     }
   }
 
@@ -177,38 +192,38 @@ fn follows_word(text: [u8], document: [u8], slash: Size) -> Bool {
 }
 
 // As in /usr, ~/.profile, ../src and C:\Users, but not in and/or.
-fn is_path(text: [u8], document: [u8], start: Size, end: Size) -> Bool {
+fn is_path(prose: [u8], document: [u8], start: Size, end: Size) -> Bool {
   for at in start..end {
-    if text[at] == '/' {
-      name = if text.get(at + 1) == '.' { at + 2 } else { text.skip(at + 1, underscores) }
-      if words.starts_token(text[..end], name) and not follows_word(text, document, at) {
+    if prose[at] == '/' {
+      name = if prose.get(at + 1) == '.' { at + 2 } else { prose.skip(at + 1, underscores) }
+      if words.starts_token(prose[..end], name) and not follows_word(prose, document, at) {
         return true
       }
     }
   }
 
-  text[start..end].has('\\') and is_address(text[start..end])
+  prose[start..end].has('\\') and is_address(prose[start..end])
 }
 
 // Returns the end of the address that begins with the piece from `start` to `end`, if one does.
-fn address_end(text: [u8], document: [u8], start: Size, end: Size) -> Size? {
-  piece = text[start..end]
-  if is_url(piece) { return url_end(text, end) }
-  if is_path(text, document, start, end) { return piece_end(text, end, is_in_path: true) }
+fn address_end(prose: [u8], document: [u8], start: Size, end: Size) -> Size? {
+  piece = prose[start..end]
+  if is_url(piece) { return url_end(prose, end) }
+  if is_path(prose, document, start, end) { return piece_end(prose, end, is_in_path: true) }
   if is_address(piece) { end } else { none }
 }
 
-// Puts spaces in place of each address. `text` is the document, with its code blanked out already.
-pub fn blank_out(edit text: [u8], document: [u8]) {
+// Puts spaces in place of each address.
+pub fn blank_out(edit prose: [u8], document: [u8]) {
   var start: Size = 0
-  while start < text.size {
-    if link_target(text, document, start) is some((from, to)) { text[from..to].fill(' ') }
-    var end = piece_end(text, start)
+  while start < prose.size {
+    if link_target(prose, document, start) is some((from, to)) { prose[from..to].fill(' ') }
+    var end = piece_end(prose, start)
     if end == start {
-      end += words.character_at(text, start).1
-    } else if address_end(text, document, start, end) is some(found) {
+      end += words.character_at(prose, start).1
+    } else if address_end(prose, document, start, end) is some(found) {
       end = found
-      text[start..end].fill(' ')
+      prose[start..end].fill(' ')
     }
 
     start = end

@@ -64,7 +64,8 @@ fn joiner_end(text: [u8], at: Size) -> Size {
   if text[at] == '_' { text.skip(at + 1, underscores) } else { at + character_at(text, at).1 }
 }
 
-// A token is a run of letters, digits and bytes that aren't UTF-8, with single joiners among them.
+// A token is a run of letters, digits and bytes that aren't UTF-8. Between any two of those it may
+// have one joiner, or a run of underscores.
 spec fn end_of_token(text: [u8], at: Size) -> Size {
   require at <= text.size
   decreases text.size - at
