@@ -86,8 +86,8 @@ without repeating it, up to eight in all. Words are the same if `LEARN` treats t
   offered where the checker would question it, or if it has a `NOSUGGEST` word.
 - Typed capitals are kept, unless lower case would have given the same replacement. So `Phone` for
   `Fone` is remembered as `phone`.
-- Picking it again leaves it as it was, and so do `EXACT`, the other answers and refused answers.
-  `UNDO` brings back what was remembered before the answer.
+- `UNDO` brings back what was remembered before the answer. The other answers leave the correction as
+  it was, and so does a refused answer, or picking it again.
 
 ## What's passed over
 The server passes over addresses, such as URLs, mail addresses and paths, and over code that's marked
@@ -181,7 +181,7 @@ that are only tested, which the next section lists.
 - **Remembering.** A correction is stored only after its own caller's `PICK` or `REPLACE` has been
   carried out, and only for the word that was shown. Storing it changes no other word's correction.
   No word is added if it's over 128 bytes, or if there are 10,000 already.
-- **Suggestions.** A word's list is made without duplicates, and has eight at most.
+- **Suggestions.** A word's list is made without duplicates.
 - **Affixes.** A dictionary's words are exactly its stems, except those that need an affix, and what
   they make with the prefixes and suffixes that their own flags allow. A rule applies exactly when
   the stem (for a prefix, with any suffix) meets its condition, has what it strips, and would keep a
