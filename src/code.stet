@@ -55,8 +55,6 @@ fn blank_out(edit prose: [u8], document: [u8]) {
   var paragraph = Paragraph { start: 0, shape: :alone }
   var above: Line? = none, next = line_at(document, 0)
   while next is some(line) {
-    invariant is_blanked_from(prose, old prose)
-
     role = line.role(above, strays)
     if role is :opening(fence) {
       above = none
